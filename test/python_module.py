@@ -1,0 +1,66 @@
+#!/usr/bin/env python3
+"""Tests the Python module by itself."""
+
+import sys
+import unittest
+from datetime import datetime, timezone
+from pathlib import Path
+
+sys.dont_write_bytecode = True
+sys.path.insert(0, str(Path(__file__).resolve().parent.parent / "python"))
+from advisory_code import KNOTS, QUARTERS, Advisory, Point, Reach, Rejection, decode, encode
+
+ISSUED = datetime(2027, 1, 4, 6, tzinfo=timezone.utc)
+
+
+def point(hour, northeast, longitude=1792):
+    """Returns a point that's calm, but for winds of 34 knots to the northeast."""
+    winds = {(knots, quarter): Reach(0) for knots in KNOTS for quarter in QUARTERS}
+    return Point(hour, -165, longitude, winds | {(34, "NE"): Reach(northeast)})
+
+
+def northeast_reaches(archive):
+    return [[each.winds[34, "NE"] for each in advisory.points] for advisory in decode(archive)[0]]
+
+
+class AdvisoryCode(unittest.TestCase):
+    def test_unchanged_groups_are_omitted_and_restored(self):
+        archive = encode([
+            Advisory(202607, 1, ISSUED, [point(0, 120), point(12, None, -1789), point(24, None)]),
+            Advisory(202607, 2, ISSUED, [point(0, 120)]),
+        ])
+        self.assertEqual(archive.decode().splitlines(), [
+            "CYCLONE 202607 001 2027010406",
+            "90000 13165 21792 31120 32000 33000 34000 51000 52000 53000 54000 61000 62000 63000 64000",
+            "90012 15165 21789 31///",
+            "90024 13165 21792 =",
+            "CYCLONE 202607 002 2027010406",
+            "90000 13165 21792 =",
+        ])
+        self.assertEqual(
+            northeast_reaches(archive),
+            [[Reach(120), Reach(None), Reach(None, True)], [Reach(120, True)]],
+        )
+
+    def test_nothing_is_carried_across_a_rejected_advisory(self):
+        archive = b"""CYCLONE 202607 001 2027010400 90000 13165 21792 31000=
+                      CYCLONE 202607 002 2027010406 90000 13165 21792
+                      CYCLONE 202607 003 2027010412 90000 13165 21792="""
+        self.assertEqual(northeast_reaches(archive), [[Reach(0)], [Reach(None, True)]])
+        self.assertEqual(decode(archive)[1], [Rejection(2, "no_end")])
+
+    def test_what_the_code_cannot_hold_is_refused(self):
+        for issued, points in [
+            (ISSUED, []),
+            (ISSUED, [point(6, 10)]),
+            (ISSUED, [point(0, 1000)]),
+            (ISSUED, [point(0, -1)]),
+            (ISSUED, [point(0, 10, 1801)]),
+            (ISSUED.replace(minute=30), [point(0, 10)]),
+            (ISSUED.replace(tzinfo=None), [point(0, 10)]),
+        ]:
+            with self.subTest(issued=issued, points=points), self.assertRaises(ValueError):
+                encode([Advisory(202607, 1, issued, points)])
+
+
+unittest.main()
