@@ -1,0 +1,42 @@
+// What an advisory says. Both readers, the new one and the one in Python, give these types.
+
+pub table Strength | knots: Int | digit: u8 {
+  gale             | 34         | '3'
+  storm            | 50         | '5'
+  hurricane        | 64         | '6'
+}
+
+pub table Quarter | label: Str | digit: u8 {
+  northeast       | "NE"       | '1'
+  southeast       | "SE"       | '2'
+  southwest       | "SW"       | '3'
+  northwest       | "NW"       | '4'
+}
+
+// These ranges come from FORMAT.md.
+pub type Storm = Int where 0 <= it <= 999_999
+pub type Number = Int where 1 <= it <= 999
+pub type Hour = Int where 0 <= it <= 999
+pub type Latitude = Int where -900 <= it <= 900     // Tenths of a degree north.
+pub type Longitude = Int where -1800 <= it <= 1800  // Tenths of a degree east.
+pub type Miles = Int where 0 <= it <= 999           // Nautical miles.
+
+// This isn't an optional, so that an `else 0` can't turn an unknown distance into a calm one.
+pub type Distance = miles(Miles) | unknown
+
+// How far one wind reaches in one quarter. It's restored if its group was omitted.
+pub data Reach { distance: Distance, is_restored: Bool }
+
+// A reach for each strength and quarter, in the order that `slot` gives.
+pub type Winds = [Reach; 12]
+
+pub fn slot(strength: Strength, quarter: Quarter) -> Int { Int(strength) * 4 + Int(quarter) }
+
+pub data Point { hour: Hour, latitude: Latitude, longitude: Longitude, winds: Winds }
+
+pub fn Point.reach(self, strength: Strength, quarter: Quarter) -> Reach {
+  @winds[slot(strength, quarter)]
+}
+
+pub data Advisory { storm: Storm, number: Number, issued: Moment, points: List<Point> }
+  where points.size > 0
