@@ -30,6 +30,8 @@ pub data Reach { distance: Distance, is_restored: Bool }
 // A reach for each strength and quarter, in the order that `slot` gives.
 pub type Winds = [Reach; 12]
 
+pub const all_omitted: Winds = [Reach { distance: :unknown, is_restored: true }; 12]
+
 pub fn slot(strength: Strength, quarter: Quarter) -> Int { Int(strength) * 4 + Int(quarter) }
 
 pub data Point { hour: Hour, latitude: Latitude, longitude: Longitude, winds: Winds }

@@ -17,6 +17,7 @@ pub table Problem   | message: Str {
   bad_longitude     | "expected a longitude, as 2oooo"
   bad_wind          | "expected a wind group, as WQddd or WQ///"
   repeated_wind     | "a wind group is given twice in one point"
+  repeated_advisory | "another advisory has the same storm and number"
 }
 
 pub data Rejection { line: Int, problem: Problem }
@@ -90,7 +91,7 @@ fn Reader.point(edit self, last_hour: Hour?) -> Point {
   (globe, latitude) = read_latitude(@next()) else fail @rejection(:bad_latitude)
   longitude = read_longitude(@next(), globe) else fail @rejection(:bad_longitude)
 
-  var winds: Winds = [Reach { distance: :unknown, is_restored: true }; 12]
+  var winds = advisory.all_omitted
   while @peek() != "=" and not @peek().starts_with("9") {
     (slot, distance) = read_wind(@next()) else fail @rejection(:bad_wind)
     if not winds[slot].is_restored { fail @rejection(:repeated_wind) }
