@@ -42,3 +42,5 @@ pub fn Point.reach(self, strength: Strength, quarter: Quarter) -> Reach {
 
 pub data Advisory { storm: Storm, number: Number, issued: Moment, points: List<Point> }
   where points.size > 0
+
+pub fn Advisory.time_of(self, point: Point) -> Moment { @issued + 1h * point.hour }
