@@ -2,6 +2,7 @@
 import cli
 import io
 import ./archive { Archive }
+import ./flags
 import ./tables
 
 // Reviews an archive of coded cyclone advisories.
@@ -19,7 +20,19 @@ const cannot_run: u8 = 2
 type Report { table: Text, is_clean: Bool }
 
 fn warnings(decoded: Archive) -> List<Text> {
-  decoded.rejections.map(each => "line {each.line}: rejected: {each.problem.message}")
+  var lines = decoded.rejections.map(each => "line {each.line}: rejected: {each.problem.message}")
+  for forecast in decoded.advisories {
+    for point in forecast.points {
+      for found in flags.inversions(point) {
+        place = "{forecast.title()}, hour {point.hour}, {found.quarter.label}"
+        lines.push(
+          "{place}: flagged: {found.stronger.knots} kt reaches farther than {found.weaker.knots} kt"
+        )
+      }
+    }
+  }
+
+  lines
 }
 
 fn run(command: Command) -> Report {

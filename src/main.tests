@@ -35,6 +35,20 @@ test "a damaged advisory is reported, and the rest are still read" with scenario
   })
 }
 
+const season: Str = embed "../sample/season.txt"
+
+const season_flag =
+  "cyclone: storm 202607 advisory 003, hour 24, SE: flagged: 64 kt reaches farther than 50 kt\n"
+
+test "a flagged advisory is warned of, and marked in the table" with scenarios {
+  with_archive(season, () => {
+    ran = run_command("decode archive")
+    expect ran.exit_code == 1 and ran.stderr == season_flag
+    expect ran.stdout.contains(" 003! ")
+    expect ran.stdout.lines().all(row => row.contains("!") == row.contains(" 003"))
+  })
+}
+
 test "a missing file or command stops the run" with scenarios {
   with_archive("", () => {
     expect run_command("decode x")

@@ -2,6 +2,7 @@
 import time
 import unicode { Align }
 import ./advisory { Advisory, Quarter, Reach, Strength }
+import ./flags
 
 pub fn decoded(advisories: [Advisory]) -> Text {
   var heading: List<Text> = ["storm", "adv", "time (UTC)", "hour", "lat", "lon"]
@@ -14,7 +15,7 @@ pub fn decoded(advisories: [Advisory]) -> Text {
     for point in forecast.points {
       place: List<Text> = [
         forecast.storm.zero_pad(6),
-        forecast.number.zero_pad(3),
+        number_cell(forecast),
         time_cell(forecast.time_of(point)),
         "{point.hour}",
         degrees_cell(point.latitude, "N", "S"),
@@ -30,6 +31,10 @@ pub fn decoded(advisories: [Advisory]) -> Text {
   } else {
     Align.right
   }))
+}
+
+fn number_cell(forecast: Advisory) -> Text {
+  "{forecast.number.zero_pad(3)}{if flags.is_flagged(forecast) { "!" } else { "" }}"
 }
 
 fn time_cell(moment: Moment) -> Text {

@@ -20,8 +20,10 @@ expect_text() {
 
 cp "$(dirname "$0")"/../sample/* .
 
-expect_exit 0 "$PROGRAM" decode season.txt
-expect_text out '202607  004  2027-01-06 18:00    48  22.1S  171.9W   *90   120   *70'
+# One of the sample's advisories is flagged.
+expect_exit 1 "$PROGRAM" decode season.txt
+expect_text err 'advisory 003, hour 24, SE: flagged'
+expect_text out '202607  004   2027-01-06 18:00    48  22.1S  171.9W   *90   120   *70'
 
 expect_exit 2 "$PROGRAM" decode missing
 expect_text err 'no such file or folder'
