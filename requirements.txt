@@ -1,0 +1,1 @@
+# files: python/advisory_code.py

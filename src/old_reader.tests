@@ -1,0 +1,87 @@
+// These tests call the real Python module.
+import arrays
+import ./advisory { Distance, Latitude, Longitude, Point, Reach }
+
+// With few distances, many groups are unchanged, and the encoder omits them.
+table Choice | distance: Distance {
+  calm       | Distance.miles(0)
+  near       | Distance.miles(45)
+  farthest   | Distance.miles(999)
+  slashed    | Distance.unknown
+}
+
+// What a generated point begins.
+type Start = nothing | next_advisory | advisory_after_gap | next_storm
+type Step { start: Start, latitude: Latitude, longitude: Longitude, winds: [Choice; 12] }
+type Steps = List<Step> where it.size <= 40
+
+fn season_of(steps: Steps) -> List<Advisory> {
+  var season = List<Advisory>(), storm = 202601, number = 0
+  for step in steps {
+    winds =
+      arrays.map(step.winds, choice => Reach { distance: choice.distance, is_restored: false })
+    point = Point { hour: 0, latitude: step.latitude, longitude: step.longitude, winds }
+    if step.start is :nothing and not season.is_empty() {
+      edit points = season[season.size - 1].points
+      points.push(Point { ..point, hour: 12 * points.size })
+      continue
+    }
+
+    number += if step.start is :advisory_after_gap { 2 } else { 1 }
+    if step.start is :next_storm { storm += 1 }
+    season.push(Advisory {
+      storm,
+      number,
+      issued: Moment.epoch() + 6h * (number - 3),
+      points: [point],
+    })
+  }
+
+  season
+}
+
+// Returns all that an advisory says, without which of its groups were omitted.
+fn meaning(forecast: Advisory) -> Text {
+  points = forecast.points.map(
+    point => (point.hour, point.latitude, point.longitude, point.winds.map(reach => reach.distance))
+  )
+  "{forecast.title()} {forecast.issued} {points}"
+}
+
+test "what Python encodes, both readers decode" (steps: Steps) {
+  season = season_of(steps)
+  text = OldReader.encode(season.reversed())
+  decoded = archive.decode(text)
+  expect decoded.advisories.map(meaning) == season.map(meaning)
+  expect decoded == OldReader.decode(text)
+}
+
+const sample: [u8] = embed "../sample/season.txt"
+
+test "the readers agree on an archive with any bytes changed or removed" (
+  changes: List<(u16, u8?)>,
+) {
+  var text = copy sample
+  for (position, replacement) in changes {
+    at = Int(position) % text.size
+    if replacement is some(byte) { text[at] = byte } else { _ = text.remove(at) }
+  }
+
+  expect archive.decode(text) == OldReader.decode(text)
+}
+
+test "the readers agree on every slip of one character, and every truncation" {
+  good = """
+    \u{feff}CYCLONE 202607 001 9998022820 90000 17900 21800 31090 64/// 90012 15153 21778 32140 =
+    CYCLONE 202607 002 0001010100 90000 11000 20000 51000 52010=
+    """
+
+  for at in 0..good.size {
+    expect archive.decode(good.bytes[..at]) == OldReader.decode(good.bytes[..at])
+    for byte in concat(["0123456789/=+-_ \t\r\n\x0b\x0c\0", [0x85, 0xa0, 0xb2]]) {
+      var text = copy good.bytes
+      text[at] = byte
+      expect archive.decode(text) == OldReader.decode(text)
+    }
+  }
+}
