@@ -27,6 +27,14 @@ pub type Distance = miles(Miles) | unknown
 // How far one wind reaches in one quarter. It's restored if its group was omitted.
 pub data Reach { distance: Distance, is_restored: Bool }
 
+pub fn Reach.text(self) -> Text {
+  mark = if @is_restored { "*" } else { "" }
+  match @distance {
+    :miles(miles) => "{mark}{miles}"
+    :unknown => "{mark}?"
+  }
+}
+
 // A reach for each strength and quarter, in the order that `slot` gives.
 pub type Winds = [Reach; 12]
 
@@ -38,6 +46,13 @@ pub data Point { hour: Hour, latitude: Latitude, longitude: Longitude, winds: Wi
 
 pub fn Point.reach(self, strength: Strength, quarter: Quarter) -> Reach {
   @winds[slot(strength, quarter)]
+}
+
+pub fn Point.latitude_text(self) -> Text { degrees_text(@latitude, "N", "S") }
+pub fn Point.longitude_text(self) -> Text { degrees_text(@longitude, "E", "W") }
+
+fn degrees_text(tenths: Int, positive: Str, negative: Str) -> Text {
+  "{tenths.abs() / 10}.{tenths.abs() % 10}{if tenths < 0 { negative } else { positive }}"
 }
 
 pub data Advisory { storm: Storm, number: Number, issued: Moment, points: List<Point> }

@@ -1,14 +1,17 @@
 // The command: reads the files, warns of what's wrong in the archive, and prints one table.
 import cli
+import glue
 import io
 import ./archive { Archive }
+import ./compare
 import ./flags
+import ./old_reader { OldReader }
 import ./tables
 
 // Reviews an archive of coded cyclone advisories.
 type Command =
-  // list each forecast point; * marks a restored distance, ? an unknown one
-  | decode(archive: cli.File)
+  | decode(archive: cli.File)   // list each forecast point, with omitted distances restored
+  | compare(archive: cli.File)  // compare each field with what the Python reader decodes
 
 Command is cli.Cli
 
@@ -35,17 +38,43 @@ fn warnings(decoded: Archive) -> List<Text> {
   lines
 }
 
+fn Command.archive(self) -> Path {
+  match self {
+    :decode(file) | :compare(file) => file.path()
+  }
+}
+
 fn run(command: Command) -> Report {
-  :decode(file) = command
-  decoded = archive.decode(io.read(file.path()))
+  text = io.read(command.archive())
+  decoded = archive.decode(text)
+
+  // The warnings come first, so that no command or later failure can leave them out.
   found = warnings(decoded)
   for warning in found { io.print_error("cyclone: {warning}") }
-  Report { table: tables.decoded(decoded.advisories), is_clean: found.is_empty() }
+
+  var is_clean = found.is_empty()
+  table = match command {
+    :decode(_) => tables.decoded(decoded.advisories)
+    :compare(_) => {
+      differences = compare.differences(decoded, OldReader.decode(text))
+      if not differences.is_empty() { is_clean = false }
+      tables.compared(decoded.advisories.size, differences)
+    }
+  }
+
+  Report { table, is_clean }
 }
 
 fn main() -> u8 {
   command = cli.read<Command>("cyclone") catch e { return cli.report(e) }
-  report = run(command) catch e { return io.report(cannot_run, "cyclone: {e}") }
+  report = run(command) catch e {
+    return match e {
+      io.Error(reason) => io.report(cannot_run, "cyclone: {reason}")
+      glue.LibraryError(reason) =>
+        io.report(cannot_run, "cyclone: the Python reader failed: {reason}")
+    }
+  }
+
   io.write_stdout(report.table) catch e {
     return io.report(cannot_run, "cyclone: the output is incomplete: {e}")
   }

@@ -1,5 +1,6 @@
 // These tests run the real main on a simulated machine.
 import server/scenarios { CommandResult, run_command }
+import ./advisory { Advisory }
 
 fn with_archive(text: Str, scene: fn()) {
   scenarios.run(main, autostart: false, files: [("archive", text)], scene)
@@ -46,6 +47,45 @@ test "a flagged advisory is warned of, and marked in the table" with scenarios {
     expect ran.exit_code == 1 and ran.stderr == season_flag
     expect ran.stdout.contains(" 003! ")
     expect ran.stdout.lines().all(row => row.contains("!") == row.contains(" 003"))
+  })
+}
+
+test "compare calls the Python reader" with scenarios {
+  with_archive(short, () => {
+    expect run_command("compare archive")
+      == CommandResult { stdout: "The readers agree on every field of 1 advisory.\n" }
+  })
+}
+
+// An older reader with the bug that matters most.
+type SlashesAsCalm {}
+
+SlashesAsCalm is OldReader {
+  fn decode(self, text: [u8]) -> Archive fails glue.LibraryError {
+    if text.is_empty() { fail glue.LibraryError { message: "IndexError" } }
+    archive.decode(text.replace("///", "000"))
+  }
+
+  fn encode(self, _advisories: [Advisory]) -> List<u8> { panic("no command encodes") }
+}
+
+test "compare shows where the readers differ" with scenarios, OldReader = SlashesAsCalm {} {
+  stdout = """
+    place                               field  Stet  Python
+    storm 202607 advisory 012, hour 0   34SW   ?     0
+    storm 202607 advisory 012, hour 12  34SW   *?    *0
+
+    """
+
+  with_archive(short, () => {
+    expect run_command("compare archive") == CommandResult { exit_code: 1, stdout }
+  })
+}
+
+test "a failure in Python isn't agreement" with scenarios, OldReader = SlashesAsCalm {} {
+  with_archive("", () => {
+    expect run_command("compare archive")
+      == CommandResult { exit_code: 2, stderr: "cyclone: the Python reader failed: IndexError\n" }
   })
 }
 

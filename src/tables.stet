@@ -1,7 +1,8 @@
 // Lays out what each command prints.
 import time
 import unicode { Align }
-import ./advisory { Advisory, Quarter, Reach, Strength }
+import ./advisory { Advisory, Quarter, Strength }
+import ./compare { Difference }
 import ./flags
 
 pub fn decoded(advisories: [Advisory]) -> Text {
@@ -18,11 +19,11 @@ pub fn decoded(advisories: [Advisory]) -> Text {
         number_cell(forecast),
         time_cell(forecast.time_of(point)),
         "{point.hour}",
-        degrees_cell(point.latitude, "N", "S"),
-        degrees_cell(point.longitude, "E", "W"),
+        point.latitude_text(),
+        point.longitude_text(),
       ]
 
-      rows.push(place + point.winds.map(reach_cell))
+      rows.push(place + point.winds.map(reach => reach.text()))
     }
   }
 
@@ -33,6 +34,16 @@ pub fn decoded(advisories: [Advisory]) -> Text {
   }))
 }
 
+pub fn compared(count: Int, differences: [Difference]) -> Text {
+  if differences.is_empty() {
+    return "The readers agree on every field of {count.with_noun("advisory", "advisories")}.\n"
+  }
+
+  var rows: List<List<Text>> = [["place", "field", "Stet", "Python"]]
+  for each in differences { rows.push([each.place, each.field, each.stet, each.python]) }
+  unicode.format_table(rows, [])
+}
+
 fn number_cell(forecast: Advisory) -> Text {
   "{forecast.number.zero_pad(3)}{if flags.is_flagged(forecast) { "!" } else { "" }}"
 }
@@ -41,17 +52,3 @@ fn time_cell(moment: Moment) -> Text {
   clock = time.time_of_day(moment)
   "{time.date(moment)} {clock.hour.zero_pad(2)}:{clock.minute.zero_pad(2)}"
 }
-
-fn degrees_cell(tenths: Int, positive: Str, negative: Str) -> Text {
-  "{tenths.abs() / 10}.{tenths.abs() % 10}{if tenths < 0 { negative } else { positive }}"
-}
-
-fn reach_cell(reach: Reach) -> Text {
-  mark = if reach.is_restored { "*" } else { "" }
-  match reach.distance {
-    :miles(miles) => "{mark}{miles}"
-    :unknown => "{mark}?"
-  }
-}
-
-expect degrees_cell(-5, "N", "S") == "0.5S"

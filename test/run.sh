@@ -25,6 +25,9 @@ expect_exit 1 "$PROGRAM" decode season.txt
 expect_text err 'advisory 003, hour 24, SE: flagged'
 expect_text out '202607  004   2027-01-06 18:00    48  22.1S  171.9W   *90   120   *70'
 
+expect_exit 1 "$PROGRAM" compare season.txt
+expect_text out 'The readers agree on every field of 4 advisories.'
+
 expect_exit 2 "$PROGRAM" decode missing
 expect_text err 'no such file or folder'
 

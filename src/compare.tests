@@ -1,0 +1,40 @@
+const sample: [u8] = embed "../sample/season.txt"
+
+// Returns what's reported when Python's answer is the right one with this change.
+fn reported(change: fn(edit Archive)) -> List<Text> {
+  var python = archive.decode(sample)
+  change(edit python)
+  differences(archive.decode(sample), python)
+    .map(each => "{each.field}: {each.stet}, {each.python}")
+}
+
+fn reported_in_point(change: fn(edit Point)) -> List<Text> {
+  reported((edit python) => change(edit python.advisories[0].points[4]))
+}
+
+test "each field of a point is compared" {
+  expect reported_in_point((edit point) => point.hour = 48).is_empty()
+  expect reported_in_point((edit point) => point.hour = 49) == ["hour: 48, 49"]
+  expect reported_in_point((edit point) => point.latitude = -5) == ["lat: 20.5S, 0.5S"]
+  expect reported_in_point((edit point) => point.longitude = 1765) == ["lon: 176.5W, 176.5E"]
+  expect reported_in_point((edit point) => point.winds[11].distance = :unknown) == ["64NW: *15, *?"]
+  expect reported_in_point((edit point) => point.winds[0].is_restored = false)
+    == ["34NE: *110, 110"]
+}
+
+test "an advisory's time and length are compared" {
+  expect reported((edit python) => python.advisories[1].points.truncate(4)) == ["points: 5, 4"]
+  expect reported((edit python) => python.advisories[0].issued += 1h)
+    == ["time: 2027-01-04T00:00:00.000Z, 2027-01-04T01:00:00.000Z"]
+}
+
+test "what only one reader has is reported" {
+  expect reported((edit python) => python.advisories[3].number = 9)
+    == ["advisory: read, absent", "advisory: absent, read"]
+  expect reported((edit python) => python.rejections.push(Rejection { line: 1, problem: :no_end }))
+    == ["rejection: absent, no_end"]
+  expect differences(archive.decode("x"), archive.decode(""))
+    == [Difference { place: "line 1", field: "rejection", stet: "no_start", python: "absent" }]
+  expect reported((edit python) => python.advisories.reverse())
+    == ["entries: in order, repeated or reordered"]
+}
