@@ -1,8 +1,6 @@
-import ./archive
+import ./helpers { forecast_of }
 
-fn forecast(groups: Str) -> Advisory {
-  archive.decode("CYCLONE 202601 001 2026090100 90000 11150 21400 {groups} =").advisories[0]
-}
+fn forecast(groups: Str) -> Advisory { forecast_of("90000 11150 21400 {groups}") }
 
 // Ties, unknown distances and different quarters aren't flagged.
 expect not is_flagged(forecast(each("31050 51050 61050", "31/// 51050", "31010 52050")))
