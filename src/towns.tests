@@ -1,0 +1,38 @@
+test "columns are found by name" {
+  expect decode("longitude,name,people,latitude\n-175.2, Nukuʻalofa ,23000, -21.14\n")
+    == [Town { name: "Nukuʻalofa", latitude: -21.14, longitude: -175.2 }]
+}
+
+test "a town has to have a name and be on the globe" {
+  row = each(" ,0,0", "A,90.1,0", "A,0,-180.1", "A,NaN,0", "A,0,inf", "A,,0", "A,18S,0")
+  expect decode("name,latitude,longitude\n{row}\n") fails csv.RecordError { line: 2, .. }
+}
+
+fn offset(latitude: DegreesNorth, longitude: DegreesEast, center: (Int, Int)) -> Offset {
+  Town { name: "A", latitude, longitude }.offset_from(Center {
+    latitude: center.0 * track.degree,
+    longitude: center.1 * track.degree,
+  })
+}
+
+// A degree of a great circle is 60.04 miles, and a degree of longitude at 60N is half that.
+expect offset(11.0, 20.0, (10, 20)).miles.to_fixed(2) == "60.04"
+expect offset(60.0, 21.0, (60, 20)).miles.to_fixed(2) == "30.02"
+expect offset(0.0, -179.0, (0, 179)).miles.to_fixed(2) == "120.08"
+expect offset(89.0, 180.0, (89, 0)).miles.to_fixed(2) == "120.08"
+expect offset(0.0, 180.0, (0, 0)).miles.to_fixed(0) == "10807"
+
+test "a town's quarter goes by its bearing, and a line belongs to both sides" {
+  (latitude, longitude, labels) = each(
+    (-15.0, -179.0, "NE"),
+    (-17.0, -179.0, "SE"),
+    (-17.0, 179.0, "SW"),
+    (-15.0, 179.0, "NW"),
+    (-15.0, -180.0, "NE NW"),
+    (-16.0, 180.0, "NE SE SW NW"),
+  )
+
+  found = offset(latitude, longitude, (-16, 180))
+  expect Quarter.all.filter(quarter => found.is_in(quarter)).map(quarter => quarter.label).join(" ")
+    == labels
+}
