@@ -59,5 +59,6 @@ pub data Advisory { storm: Storm, number: Number, issued: Moment, points: List<P
   where points.size > 0
 
 pub fn Advisory.time_of(self, point: Point) -> Moment { @issued + 1h * point.hour }
+pub fn Advisory.end(self) -> Moment { @time_of(@points[@points.size - 1]) }
 
 pub fn Advisory.title(self) -> Text { "storm {@storm.zero_pad(6)} advisory {@number.zero_pad(3)}" }

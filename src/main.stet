@@ -1,19 +1,36 @@
 // The command: reads the files, warns of what's wrong in the archive, and prints one table.
 import cli
+import csv
 import glue
 import io
+import ./advisory { Strength }
 import ./archive { Archive }
 import ./compare
 import ./flags
 import ./old_reader { OldReader }
 import ./tables
+import ./towns { Town }
 
 // Reviews an archive of coded cyclone advisories.
 type Command =
   | decode(archive: cli.File)   // list each forecast point, with omitted distances restored
   | compare(archive: cli.File)  // compare each field with what the Python reader decodes
+  // list when each town lay inside the winds
+  | winds(archive: cli.File, towns: cli.File, Threshold)
+
+type Knots = Int where it is 34 | 50 | 64, "must be 34, 50 or 64"
+
+data Threshold {
+  knots: Knots = 34,  // the weakest wind that counts: 34, 50 or 64
+}
 
 Command is cli.Cli
+Threshold is cli.Cli
+
+fn Threshold.strength(self) -> Strength {
+  Strength.all.first_where(each => each.knots == @knots)
+    else panic("Knots only allows a strength's")
+}
 
 // Exit codes.
 const needs_review: u8 = 1
@@ -40,9 +57,11 @@ fn warnings(decoded: Archive) -> List<Text> {
 
 fn Command.archive(self) -> Path {
   match self {
-    :decode(file) | :compare(file) => file.path()
+    :decode(file) | :compare(file) | :winds(file, _, _) => file.path()
   }
 }
+
+fn read_towns(file: cli.File) -> List<Town> { towns.decode(io.read_text(file.path())) }
 
 fn run(command: Command) -> Report {
   text = io.read(command.archive())
@@ -60,6 +79,8 @@ fn run(command: Command) -> Report {
       if not differences.is_empty() { is_clean = false }
       tables.compared(decoded.advisories.size, differences)
     }
+    :winds(_, file, threshold) =>
+      tables.winds(decoded.advisories, read_towns(file), threshold.strength())
   }
 
   Report { table, is_clean }
@@ -70,6 +91,8 @@ fn main() -> u8 {
   report = run(command) catch e {
     return match e {
       io.Error(reason) => io.report(cannot_run, "cyclone: {reason}")
+      csv.ParseError(reason) => io.report(cannot_run, "cyclone: in the towns: {reason}")
+      csv.RecordError(reason) => io.report(cannot_run, "cyclone: in the towns: {reason}")
       glue.LibraryError(reason) =>
         io.report(cannot_run, "cyclone: the Python reader failed: {reason}")
     }

@@ -1,9 +1,11 @@
 // These tests run the real main on a simulated machine.
-import server/scenarios { CommandResult, run_command }
+import server/scenarios { CommandResult, run_command, write_file }
 import ./advisory { Advisory }
 
+const coast = "name,latitude,longitude\nNuku'alofa,-21.14,-175.20\nPort Vila,-17.73,168.32\n"
+
 fn with_archive(text: Str, scene: fn()) {
-  scenarios.run(main, autostart: false, files: [("archive", text)], scene)
+  scenarios.run(main, autostart: false, files: [("archive", text), ("towns", coast)], scene)
 }
 
 const short = """
@@ -43,7 +45,7 @@ const season_flag =
 
 test "a flagged advisory is warned of, and marked in the table" with scenarios {
   with_archive(season, () => {
-    ran = run_command("decode archive")
+    ran = run_command(each("decode archive", "winds archive towns"))
     expect ran.exit_code == 1 and ran.stderr == season_flag
     expect ran.stdout.contains(" 003! ")
     expect ran.stdout.lines().all(row => row.contains("!") == row.contains(" 003"))
@@ -86,6 +88,42 @@ test "a failure in Python isn't agreement" with scenarios, OldReader = SlashesAs
   with_archive("", () => {
     expect run_command("compare archive")
       == CommandResult { exit_code: 2, stderr: "cyclone: the Python reader failed: IndexError\n" }
+  })
+}
+
+test "winds lists the spells that are inside or unknown" with scenarios {
+  stdout = """
+    storm   town        adv   34 kt    from (UTC)        through
+    202607  Nuku'alofa  001   inside   2027-01-05 19:19  2027-01-06 00:00 (forecast ends)
+    202607  Nuku'alofa  002   inside   2027-01-05 16:24  2027-01-06 06:00 (forecast ends)
+    202607  Nuku'alofa  003!  inside   2027-01-05 18:43  2027-01-06 00:00
+    202607  Nuku'alofa  003!  inside   2027-01-06 00:43  2027-01-06 09:01
+    202607  Nuku'alofa  004   unknown  2027-01-05 06:01  2027-01-05 22:21
+
+    """
+
+  with_archive(season, () => {
+    expect run_command("winds archive towns")
+      == CommandResult { exit_code: 1, stdout, stderr: season_flag }
+    expect run_command("winds archive towns --knots 64").stdout.lines() == [
+      "storm   town        adv  64 kt   from (UTC)        through",
+      "202607  Nuku'alofa  002  inside  2027-01-06 02:02  2027-01-06 02:24",
+    ]
+  })
+}
+
+test "a bad town or strength stops the run" with scenarios {
+  with_archive(short, () => {
+    expect run_command("winds archive towns --knots 40") == CommandResult {
+      exit_code: 2,
+      stderr: "cyclone: --knots: must be 34, 50 or 64 (see --help)\n",
+    }
+
+    write_file("towns", "{coast}Nowhere,91,0\n")
+    expect run_command("winds archive towns") == CommandResult {
+      exit_code: 2,
+      stderr: "cyclone: in the towns: \"latitude: must be -90 to 90, on line 4\"\n",
+    }
   })
 }
 

@@ -3,7 +3,9 @@ import time
 import unicode { Align }
 import ./advisory { Advisory, Quarter, Strength }
 import ./compare { Difference }
+import ./exposure
 import ./flags
+import ./towns { Town }
 
 pub fn decoded(advisories: [Advisory]) -> Text {
   var heading: List<Text> = ["storm", "adv", "time (UTC)", "hour", "lat", "lon"]
@@ -42,6 +44,32 @@ pub fn compared(count: Int, differences: [Difference]) -> Text {
   var rows: List<List<Text>> = [["place", "field", "Stet", "Python"]]
   for each in differences { rows.push([each.place, each.field, each.stet, each.python]) }
   unicode.format_table(rows, [])
+}
+
+pub fn winds(advisories: [Advisory], coast: [Town], strength: Strength) -> Text {
+  var rows: List<List<Text>> = [
+    ["storm", "town", "adv", "{strength.knots} kt", "from (UTC)", "through"],
+  ]
+  for storm in advisories.chunks_by(forecast => forecast.storm) {
+    for town in coast {
+      for forecast in storm {
+        for spell in exposure.spells(forecast, town, strength) {
+          if spell.exposure is :outside { continue }
+          through = time_cell(spell.last)
+            + (if spell.last == forecast.end() { " (forecast ends)" } else { "" })
+          rows.push(
+            town_cells(forecast, town) + [spell.exposure.name, time_cell(spell.first), through]
+          )
+        }
+      }
+    }
+  }
+
+  unicode.format_table(rows, [])
+}
+
+fn town_cells(forecast: Advisory, town: Town) -> List<Text> {
+  [forecast.storm.zero_pad(6), town.name, number_cell(forecast)]
 }
 
 fn number_cell(forecast: Advisory) -> Text {
