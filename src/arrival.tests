@@ -1,0 +1,29 @@
+import ./exposure { Exposure }
+
+fn hour(count: Int) -> Moment { Moment.epoch() + 1h * count }
+
+fn of_hours(exposures: [Exposure]) -> Arrival {
+  of(List.filled_by(exposures.size, at => Spell {
+    exposure: exposures[at],
+    first: hour(at),
+    last: hour(at) + 59m,
+  }))
+}
+
+expect of_hours([:outside]) == :clear
+expect of_hours([:inside, :outside, :inside]) == :already
+expect of_hours([:outside, :inside, :unknown, :inside]) == :at(hour(1))
+expect of_hours([:outside, :unknown, :outside, :inside]) == :unknown(hour(1), hour(3))
+expect of_hours([:unknown, :outside]) == :unknown(hour(0), none)
+
+fn shifted(earlier: Arrival, later: Arrival) -> Shift { shift(earlier, later, hour(6), hour(30)) }
+
+expect shifted(:at(hour(20)), :at(hour(18))) == :moved(-2h)
+expect shifted(:at(hour(each(6, 30))), :clear) == :dropped
+expect shifted(:at(hour(each(5, 31))), :clear) == :not_covered
+expect shifted(:at(hour(20)), :unknown(hour(20), none)) == :unknown
+expect shifted(each(Arrival.clear, Arrival.already), :at(hour(9))) == :new
+expect shifted(each(Arrival.clear, Arrival.at(hour(9))), :already) == :arrived
+expect shifted(:already, :already) == :ongoing
+expect shifted(:already, :clear) == :ended
+expect shifted(:clear, :clear) == :still_clear
