@@ -13,10 +13,14 @@ import ./towns { Town }
 
 // Reviews an archive of coded cyclone advisories.
 type Command =
-  | decode(archive: cli.File)   // list each forecast point, with omitted distances restored
-  | compare(archive: cli.File)  // compare each field with what the Python reader decodes
+  // list each forecast point, with omitted distances restored
+  | decode(archive: cli.File)
+  // compare each field with what the Python reader decodes
+  | compare(archive: cli.File)
   // list when each town lay inside the winds
   | winds(archive: cli.File, towns: cli.File, Threshold)
+  // list how each town's predicted arrival moved between advisories
+  | shifts(archive: cli.File, towns: cli.File, Threshold)
 
 type Knots = Int where it is 34 | 50 | 64, "must be 34, 50 or 64"
 
@@ -57,7 +61,7 @@ fn warnings(decoded: Archive) -> List<Text> {
 
 fn Command.archive(self) -> Path {
   match self {
-    :decode(file) | :compare(file) | :winds(file, _, _) => file.path()
+    :decode(file) | :compare(file) | :winds(file, _, _) | :shifts(file, _, _) => file.path()
   }
 }
 
@@ -81,6 +85,8 @@ fn run(command: Command) -> Report {
     }
     :winds(_, file, threshold) =>
       tables.winds(decoded.advisories, read_towns(file), threshold.strength())
+    :shifts(_, file, threshold) =>
+      tables.shifts(decoded.advisories, read_towns(file), threshold.strength())
   }
 
   Report { table, is_clean }

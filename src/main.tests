@@ -45,7 +45,7 @@ const season_flag =
 
 test "a flagged advisory is warned of, and marked in the table" with scenarios {
   with_archive(season, () => {
-    ran = run_command(each("decode archive", "winds archive towns"))
+    ran = run_command(each("decode archive", "winds archive towns", "shifts archive towns"))
     expect ran.exit_code == 1 and ran.stderr == season_flag
     expect ran.stdout.contains(" 003! ")
     expect ran.stdout.lines().all(row => row.contains("!") == row.contains(" 003"))
@@ -109,6 +109,62 @@ test "winds lists the spells that are inside or unknown" with scenarios {
       "storm   town        adv  64 kt   from (UTC)        through",
       "202607  Nuku'alofa  002  inside  2027-01-06 02:02  2027-01-06 02:24",
     ]
+  })
+}
+
+const sample_towns: Str = embed "../sample/towns.csv"
+
+test "shifts tabulates the sample season" with scenarios {
+  stdout = """
+    storm   town        adv   shift         arrival of 34 kt (UTC)
+    202607  Labasa      001   first         2027-01-04 09:55
+    202607  Labasa      002   0h35 earlier  2027-01-04 09:20
+    202607  Labasa      003!  arrived       already inside
+    202607  Labasa      004   ongoing       already inside
+    202607  Suva        001   first         2027-01-04 16:05
+    202607  Suva        002   dropped       none
+    202607  Tubou       001   first         2027-01-04 22:45
+    202607  Tubou       002   2h46 earlier  2027-01-04 19:59
+    202607  Tubou       003!  1h02 later    2027-01-04 21:01
+    202607  Tubou       004   0h07 earlier  2027-01-04 20:54
+    202607  Nuku'alofa  001   first         2027-01-05 19:19
+    202607  Nuku'alofa  002   2h55 earlier  2027-01-05 16:24
+    202607  Nuku'alofa  003!  2h19 later    2027-01-05 18:43
+    202607  Nuku'alofa  004   unknown       unknown: possible from 2027-01-05 06:01
+
+    """
+
+  with_archive(season, () => {
+    write_file("towns", sample_towns)
+    expect run_command("shifts archive towns")
+      == CommandResult { exit_code: 1, stdout, stderr: season_flag }
+  })
+}
+
+// At 30.02 knots, winds that reach 100 miles ahead take 401 minutes to cover the other 200.2.
+test "a shift spans a missing advisory, but never two storms" with scenarios {
+  text = """
+    CYCLONE 202601 001 2026123118 90000 11000 21750 31100 32100 33000 34000 90020 17000 21750 =
+    CYCLONE 202601 003 2027010100 90000 11000 21750 31100 32100 33000 34000 90020 17000 21750 =
+    CYCLONE 202601 005 2027010103 90000 11000 21750 90020 17000 21750 =
+    CYCLONE 202602 001 2027020100 90000 17000 21750 31000 32000 33100 34100 90020 11000 21750 =
+    """
+
+  with_archive(text, () => {
+    write_file("towns", "name,latitude,longitude\nLine,0,180\n")
+    expect run_command("shifts archive towns").stdout.lines()[1..] == [
+      "202601  Line  001  first       2027-01-01 00:41",
+      "202601  Line  003  6h00 later  2027-01-01 06:41",
+      "202601  Line  005  unknown     unknown: possible from 2027-01-01 03:00",
+      "202602  Line  001  first       2027-02-01 06:41",
+    ]
+  })
+}
+
+test "an empty archive gives just a heading" with scenarios {
+  with_archive("", () => {
+    ran = run_command(each("decode archive", "winds archive towns", "shifts archive towns"))
+    expect ran.exit_code == 0 and ran.stdout.lines().size == 1
   })
 }
 

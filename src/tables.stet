@@ -2,6 +2,7 @@
 import time
 import unicode { Align }
 import ./advisory { Advisory, Quarter, Strength }
+import ./arrival { Arrival, Shift }
 import ./compare { Difference }
 import ./exposure
 import ./flags
@@ -67,6 +68,64 @@ pub fn winds(advisories: [Advisory], coast: [Town], strength: Strength) -> Text 
 
   unicode.format_table(rows, [])
 }
+
+pub fn shifts(advisories: [Advisory], coast: [Town], strength: Strength) -> Text {
+  var rows: List<List<Text>> = [
+    ["storm", "town", "adv", "shift", "arrival of {strength.knots} kt (UTC)"],
+  ]
+  for storm in advisories.chunks_by(forecast => forecast.storm) {
+    for town in coast {
+      arrivals = storm.map(forecast => arrival.of(exposure.spells(forecast, town, strength)))
+      if arrivals[0] is not :clear {
+        rows.push(town_cells(storm[0], town) + ["first", arrival_cell(arrivals[0])])
+      }
+
+      for at in 1..storm.size {
+        shift = arrival.shift(arrivals[at - 1], arrivals[at], storm[at].issued, storm[at].end())
+        if shift_cell(shift) is some(cell) {
+          rows.push(town_cells(storm[at], town) + [cell, arrival_cell(arrivals[at])])
+        }
+      }
+    }
+  }
+
+  unicode.format_table(rows, [])
+}
+
+fn arrival_cell(predicted: Arrival) -> Text {
+  match predicted {
+    :clear => "none"
+    :already => "already inside"
+    :at(moment) => time_cell(moment)
+    :unknown(earliest, some(latest)) => "unknown: {time_cell(earliest)} to {time_cell(latest)}"
+    :unknown(earliest, none) => "unknown: possible from {time_cell(earliest)}"
+  }
+}
+
+// A town that stays clear gets no row.
+fn shift_cell(shift: Shift) -> Text? {
+  match shift {
+    :moved(by) => {
+      minutes = by.seconds().abs() / 60
+      if minutes == 0 { return "unchanged" }
+      "{minutes / 60}h{(minutes % 60).zero_pad(2)} {if by < 0s { "earlier" } else { "later" }}"
+    }
+    :new => "new"
+    :dropped => "dropped"
+    :not_covered => "not covered"
+    :arrived => "arrived"
+    :ongoing => "ongoing"
+    :ended => "ended"
+    :unknown => "unknown"
+    :still_clear => none
+  }
+}
+
+expect shift_cell(:moved(0s)) == "unchanged"
+expect shift_cell(:moved(25h + 5m)) == "25h05 later"
+
+expect arrival_cell(:unknown(Moment.epoch(), Moment.epoch() + 90m))
+  == "unknown: 1970-01-01 00:00 to 1970-01-01 01:30"
 
 fn town_cells(forecast: Advisory, town: Town) -> List<Text> {
   [forecast.storm.zero_pad(6), town.name, number_cell(forecast)]

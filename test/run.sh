@@ -28,6 +28,9 @@ expect_text out '202607  004   2027-01-06 18:00    48  22.1S  171.9W   *90   120
 expect_exit 1 "$PROGRAM" compare season.txt
 expect_text out 'The readers agree on every field of 4 advisories.'
 
+expect_exit 1 "$PROGRAM" shifts season.txt towns.csv
+expect_text out 'Tubou       002   2h46 earlier'
+
 expect_exit 2 "$PROGRAM" decode missing
 expect_text err 'no such file or folder'
 
