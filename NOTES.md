@@ -16,3 +16,13 @@
 6. No advisory is left out in silence, and no disagreement with the Python reader is hidden.
 
 ## Other rules
+- Between two points, the latitude, the longitude and each reach change at an even pace. Nothing is forecast past the last point.
+- Two points exactly 180 degrees of longitude apart are joined eastward.
+- A distance that's unknown at a point is unknown all the way to the points on either side, though not at them.
+- A town is looked at on each whole minute, so a graze between two minutes isn't seen.
+- A town's distance and quarter go by the great circle from the center, on a sphere. It's inside when it's nearer than the reach.
+- A town on the line between two quarters is in both, and one at the center is in all four. Inside wins over unknown, and unknown over outside.
+- A town inside a stronger wind is inside the weaker ones too, whatever their distances say. A stronger wind's unknown distance casts no doubt on a weaker one's known distance.
+- Flags compare known distances, restored ones included, in the same quarter of the same point. Equal reaches aren't flagged. A flagged advisory is still used.
+- A shift is measured from the storm's previous advisory that could be read, even across a gap in the numbers. Only the first arrival in a forecast counts.
+- One bad row in the towns stops the run. Towns are listed in the file's order, and two may share a name.
