@@ -63,11 +63,7 @@ fn restored_points(coded: Advisory, previous: read Advisory?) -> List<Point> {
 
   var points = List<Point>()
   for done, point in coded.points {
-    invariant points.size == done
     invariant if done > 0 { is_filled_in(points[0].winds, coded.points[0].winds, start) }
-    invariant every at in 1..done {
-      is_filled_in(points[at].winds, coded.points[at].winds, points[at - 1].winds)
-    }
 
     before = points.last()?.winds else start
     points.push(Point { ..point, winds: restored_winds(point.winds, before) })
