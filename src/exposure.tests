@@ -1,6 +1,5 @@
-import arrays
-import ./advisory { Distance, Point, Reach }
-import ./helpers { forecast_of }
+import ./advisory { Distance, Point }
+import ./helpers { forecast_of, winds_of }
 
 // Returns each spell's exposure, with its first and last minutes.
 fn timeline(
@@ -72,10 +71,8 @@ fn Case.town(self) -> Town {
 fn Case.forecast(self) -> Advisory {
   var points = List<Point>(), hour = 0
   for step in @steps {
-    winds = arrays.map(step.winds, tens => Reach {
-      distance: if tens < 0 { Distance.unknown } else { :miles(10 * tens) },
-      is_restored: false,
-    })
+    winds =
+      winds_of(step.winds.map(tens => if tens < 0 { Distance.unknown } else { :miles(10 * tens) }))
 
     points.push(Point {
       hour,

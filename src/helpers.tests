@@ -1,7 +1,13 @@
-import ./advisory { Advisory }
+import ./advisory { Advisory, Distance, Reach, Winds }
 import ./archive
 
 // Returns an advisory with these points, whose hour 0 is the epoch.
 pub fn forecast_of(points: Str) -> Advisory {
   archive.decode("CYCLONE 197001 001 1970010100 {points} =").advisories[0]
+}
+
+pub fn winds_of(distances: [Distance]) -> Winds {
+  var winds = advisory.all_omitted
+  for slot, distance in distances { winds[slot] = Reach { distance, is_restored: false } }
+  winds
 }

@@ -1,6 +1,6 @@
 // These tests call the real Python module.
-import arrays
-import ./advisory { Distance, Latitude, Longitude, Point, Reach }
+import ./advisory { Distance, Latitude, Longitude, Point }
+import ./helpers { winds_of }
 
 // With few distances, many groups are unchanged, and the encoder omits them.
 table Choice | distance: Distance {
@@ -18,8 +18,7 @@ type Steps = List<Step> where it.size <= 40
 fn season_of(steps: Steps) -> List<Advisory> {
   var season = List<Advisory>(), storm = 202601, number = 0
   for step in steps {
-    winds =
-      arrays.map(step.winds, choice => Reach { distance: choice.distance, is_restored: false })
+    winds = winds_of(step.winds.map(choice => choice.distance))
     point = Point { hour: 0, latitude: step.latitude, longitude: step.longitude, winds }
     if step.start is :nothing and not season.is_empty() {
       edit points = season[season.size - 1].points
