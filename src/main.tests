@@ -52,6 +52,61 @@ test "a flagged advisory is warned of, and marked in the table" with scenarios {
   })
 }
 
+// The stronger wind reaches too far at just one of three points.
+fn flagged_at(hour: Int) -> Text {
+  points = [0, 12, 24].map(at => {
+    "90{at.zero_pad(3)} 13165 21792 34050 54{if at == hour { "051" } else { "050" }}"
+  })
+
+  "CYCLONE 202607 001 2027010400 {points.join(" ")} =\n"
+}
+
+fn flag_at(hour: Int) -> Text {
+  "cyclone: storm 202607 advisory 001, hour {hour}, NW: flagged: 50 kt reaches farther than 34 kt\n"
+}
+
+test "every command warns of a flag at the first, a middle or the last point" with scenarios {
+  hour = each(0, 12, 24)
+  with_archive(flagged_at(hour), () => {
+    ran = run_command(
+      each("decode archive", "compare archive", "winds archive towns", "shifts archive towns")
+    )
+    expect (ran.exit_code, ran.stderr) == (1, flag_at(hour))
+  })
+}
+
+test "every rejection and every flag gets its own warning" with scenarios {
+  text = """
+    CYCLONE 202608 001 2027010400 90000 13165 21792 31010 51020 61030 90006 13165 21792 61000 =
+    stray =
+    CYCLONE 202607 001 2027010400 90000 13165 21792 32000 52001 33000 63001 =
+    CYCLONE 202607 002 2027010400 90000 13165 =
+    """
+
+  with_archive(text, () => {
+    expect run_command("decode archive").stderr.lines().map(line => line.trim_prefix("cyclone: "))
+      == [
+        "line 2: rejected: expected CYCLONE",
+        "line 4: rejected: expected a longitude, as 2oooo",
+        "storm 202607 advisory 001, hour 0, SE: flagged: 50 kt reaches farther than 34 kt",
+        "storm 202607 advisory 001, hour 0, SW: flagged: 64 kt reaches farther than 34 kt",
+        "storm 202608 advisory 001, hour 0, NE: flagged: 50 kt reaches farther than 34 kt",
+        "storm 202608 advisory 001, hour 0, NE: flagged: 64 kt reaches farther than 34 kt",
+        "storm 202608 advisory 001, hour 0, NE: flagged: 64 kt reaches farther than 50 kt",
+        "storm 202608 advisory 001, hour 6, NE: flagged: 50 kt reaches farther than 34 kt",
+      ]
+  })
+}
+
+test "a flag is still given when the towns can't be read" with scenarios {
+  with_archive(flagged_at(0), () => {
+    write_file("towns", "{coast}\"Nowhere,0,0\n")
+    ran = run_command(each("winds archive towns", "shifts archive towns"))
+    expect ran.exit_code == 2 and ran.stdout.is_empty()
+    expect ran.stderr.starts_with("{flag_at(0)}cyclone: in the towns: ")
+  })
+}
+
 test "compare calls the Python reader" with scenarios {
   with_archive(short, () => {
     expect run_command("compare archive")
@@ -141,6 +196,8 @@ test "shifts tabulates the sample season" with scenarios {
   })
 }
 
+const on_the_line = "name,latitude,longitude\nLine,0,180\n"
+
 // At 30.02 knots, winds that reach 100 miles ahead take 401 minutes to cover the other 200.2.
 test "a shift spans a missing advisory, but never two storms" with scenarios {
   text = """
@@ -151,12 +208,78 @@ test "a shift spans a missing advisory, but never two storms" with scenarios {
     """
 
   with_archive(text, () => {
-    write_file("towns", "name,latitude,longitude\nLine,0,180\n")
+    write_file("towns", on_the_line)
     expect run_command("shifts archive towns").stdout.lines()[1..] == [
       "202601  Line  001  first       2027-01-01 00:41",
       "202601  Line  003  6h00 later  2027-01-01 06:41",
       "202601  Line  005  unknown     unknown: possible from 2027-01-01 03:00",
       "202602  Line  001  first       2027-02-01 06:41",
+    ]
+  })
+}
+
+// Advisory 005 ends before the time that was predicted, and 007 starts after it.
+test "shifts has a row for every kind of change, and none while a town stays clear" with scenarios {
+  coming = "90000 11000 21750 31100 32100 33000 34000 90020 17000 21750 ="
+  overhead = "90000 11000 21800 31100 32100 33100 34100 ="
+  calm = "90000 11000 21750 31000 32000 33000 34000"
+  text = """
+    CYCLONE 202601 001 2027010100 {coming}
+    CYCLONE 202601 002 2027010103 {calm} 90020 17000 21750 =
+    CYCLONE 202601 003 2027010106 {calm} =
+    CYCLONE 202601 004 2027010112 {coming}
+    CYCLONE 202601 005 2027010113 {calm} 90005 17000 21750 =
+    CYCLONE 202601 006 2027010114 {coming}
+    CYCLONE 202601 007 2027010121 {calm} 90020 17000 21750 =
+    CYCLONE 202601 008 2027010200 {overhead}
+    CYCLONE 202601 009 2027010203 {overhead}
+    CYCLONE 202601 010 2027010206 {calm} =
+    CYCLONE 202601 011 2027010209 {coming}
+    CYCLONE 202601 012 2027010209 {coming}
+    CYCLONE 202601 013 2027010212 {calm.replace("31000", "31///")} 90020 17000 21750 =
+    CYCLONE 202601 014 2027010215 {calm} =
+    """
+
+  with_archive(text, () => {
+    write_file("towns", on_the_line)
+    expect run_command("shifts archive towns").stdout.lines()[1..] == [
+      "202601  Line  001  first        2027-01-01 06:41",
+      "202601  Line  002  dropped      none",
+      "202601  Line  004  new          2027-01-01 18:41",
+      "202601  Line  005  not covered  none",
+      "202601  Line  006  new          2027-01-01 20:41",
+      "202601  Line  007  not covered  none",
+      "202601  Line  008  arrived      already inside",
+      "202601  Line  009  ongoing      already inside",
+      "202601  Line  010  ended        none",
+      "202601  Line  011  new          2027-01-02 15:41",
+      "202601  Line  012  unchanged    2027-01-02 15:41",
+      "202601  Line  013  unknown      unknown: possible from 2027-01-02 12:00",
+      "202601  Line  014  unknown      none",
+    ]
+  })
+}
+
+test "shifts works out the winds that --knots asks for" with scenarios {
+  text = """
+    CYCLONE 202601 001 2027010100
+    90000 11000 21750 31100 32100 51060 52060 61030 62030 90020 17000 21750 =
+    CYCLONE 202601 002 2027010100
+    90000 11000 21750 31110 32110 51080 52080 61045 62045 90020 17000 21750 =
+    """
+
+  (knots, first, shift, second) = each(
+    (34, "06:41", "0h20 earlier", "06:21"),
+    (50, "08:01", "0h40 earlier", "07:21"),
+    (64, "09:01", "0h30 earlier", "08:31"),
+  )
+
+  with_archive(text, () => {
+    write_file("towns", on_the_line)
+    expect run_command("shifts archive towns --knots {knots}").stdout.lines() == [
+      "storm   town  adv  shift         arrival of {knots} kt (UTC)",
+      "202601  Line  001  first         2027-01-01 {first}",
+      "202601  Line  002  {shift}  2027-01-01 {second}",
     ]
   })
 }
