@@ -3,7 +3,12 @@ import ./advisory { Advisory, Point, Quarter, Strength }
 
 pub data Inversion { quarter: Quarter, stronger: Strength, weaker: Strength }
 
-spec fn is_inverted(point: Point, quarter: Quarter, stronger: Strength, weaker: Strength) -> Bool {
+pub spec fn is_inverted(
+  point: Point,
+  quarter: Quarter,
+  stronger: Strength,
+  weaker: Strength,
+) -> Bool {
   stronger.knots > weaker.knots
     and point.reach(stronger, quarter).distance is :miles(far)
     and point.reach(weaker, quarter).distance is :miles(near)
@@ -38,6 +43,15 @@ pub fn is_flagged(forecast: Advisory) -> Bool {
   claim every point in forecast.points {
     every found: Inversion {
       if is_inverted(point, found.quarter, found.stronger, found.weaker) { result }
+    }
+  }
+
+  // Nor is a sound advisory flagged.
+  claim if result {
+    any point in forecast.points {
+      any found: Inversion {
+        is_inverted(point, found.quarter, found.stronger, found.weaker)
+      }
     }
   }
 

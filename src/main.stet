@@ -3,10 +3,11 @@ import cli
 import csv
 import glue
 import io
-import ./advisory { Strength }
+import ./advisory { Advisory, Point, Strength }
 import ./archive { Archive }
+import ./code { Rejection }
 import ./compare
-import ./flags
+import ./flags { Inversion }
 import ./old_reader { OldReader }
 import ./tables
 import ./towns { Town }
@@ -43,17 +44,54 @@ const cannot_run: u8 = 2
 // What a command found. It's clean if there's nothing in it for a person to look into.
 type Report { table: Text, is_clean: Bool }
 
-fn warnings(decoded: Archive) -> List<Text> {
-  var lines = decoded.rejections.map(each => "line {each.line}: rejected: {each.problem.message}")
-  for forecast in decoded.advisories {
-    for point in forecast.points {
-      for found in flags.inversions(point) {
-        place = "{forecast.title()}, hour {point.hour}, {found.quarter.label}"
-        lines.push(
-          "{place}: flagged: {found.stronger.knots} kt reaches farther than {found.weaker.knots} kt"
-        )
-      }
+fn rejection_warning(rejection: Rejection) -> Text {
+  "cyclone: line {rejection.line}: rejected: {rejection.problem.message}"
+}
+
+fn flag_warning(forecast: Advisory, point: Point, found: Inversion) -> Text {
+  place = "{forecast.title()}, hour {point.hour}, {found.quarter.label}"
+  "cyclone: {place}: flagged: {found.stronger.knots} kt reaches farther than {found.weaker.knots} kt"
+}
+
+// There's a line for each stronger wind that reaches too far at this point.
+spec fn warns_of(lines: [Text], forecast: Advisory, point: Point) -> Bool {
+  every found: Inversion {
+    if flags.is_inverted(point, found.quarter, found.stronger, found.weaker) {
+      lines.has(flag_warning(forecast, point, found))
     }
+  }
+}
+
+fn flag_warnings(forecast: Advisory) -> List<Text> {
+  claim every point in forecast.points { warns_of(result, forecast, point) }
+  claim result.is_empty() == not flags.is_flagged(forecast)
+
+  var lines = List<Text>()
+  for done, point in forecast.points {
+    invariant every at in 0..done { warns_of(lines, forecast, forecast.points[at]) }
+
+    lines.append(flags.inversions(point).map(found => flag_warning(forecast, point, found)))
+  }
+
+  lines
+}
+
+fn warnings(decoded: Archive) -> List<Text> {
+  claim every rejection in decoded.rejections { result.has(rejection_warning(rejection)) }
+  claim every forecast in decoded.advisories {
+    every point in forecast.points { warns_of(result, forecast, point) }
+  }
+
+  claim result.is_empty()
+    == (decoded.rejections.is_empty() and not decoded.advisories.any(flags.is_flagged))
+
+  var lines = decoded.rejections.map(rejection_warning)
+  for done, forecast in decoded.advisories {
+    invariant every earlier in decoded.advisories[..done] {
+      every point in earlier.points { warns_of(lines, earlier, point) }
+    }
+
+    lines.append(flag_warnings(forecast))
   }
 
   lines
@@ -68,12 +106,26 @@ fn Command.archive(self) -> Path {
 fn read_towns(file: cli.File) -> List<Town> { towns.decode(io.read_text(file.path())) }
 
 fn run(command: Command) -> Report {
+  // Every warning is printed, even if the command then fails.
+  claim after archive.decode(_) returned decoded {
+    every line in warnings(decoded) {
+      any io.print_error(printed) returned _ { printed == line }
+    }
+  }
+
+  claim if succeeds { archive.decode returned _ }
+  claim if succeeds and result.is_clean {
+    every archive.decode(_) returned decoded {
+      decoded.rejections.is_empty() and not decoded.advisories.any(flags.is_flagged)
+    }
+  }
+
   text = io.read(command.archive())
   decoded = archive.decode(text)
 
   // The warnings come first, so that no command or later failure can leave them out.
   found = warnings(decoded)
-  for warning in found { io.print_error("cyclone: {warning}") }
+  for warning in found { io.print_error(warning) }
 
   var is_clean = found.is_empty()
   table = match command {
@@ -93,6 +145,12 @@ fn run(command: Command) -> Report {
 }
 
 fn main() -> u8 {
+  claim every run(_) returned report {
+    if result == 0 { report.is_clean }
+  }
+
+  claim if run failed { result == 2 }
+
   command = cli.read<Command>("cyclone") catch e { return cli.report(e) }
   report = run(command) catch e {
     return match e {
