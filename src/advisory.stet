@@ -55,7 +55,11 @@ fn degrees_text(tenths: Int, positive: Str, negative: Str) -> Text {
   "{tenths.abs() / 10}.{tenths.abs() % 10}{if tenths < 0 { negative } else { positive }}"
 }
 
-pub data Advisory { storm: Storm, number: Number, issued: Moment, points: List<Point> }
+// A time in the years 0001 to 9998. Python has no year 0, and a forecast from 9999 could run off
+// the end of the calendar.
+pub type Issued = Moment where -62_135_596_800 <= it.seconds() < 253_370_764_800
+
+pub data Advisory { storm: Storm, number: Number, issued: Issued, points: List<Point> }
   where points.size > 0
 
 pub fn Advisory.time_of(self, point: Point) -> Moment { @issued + 1h * point.hour }

@@ -1,8 +1,8 @@
 // Reads the digit groups that FORMAT.md describes, one advisory at a time.
 import time
 import ./advisory {
-  Advisory, Distance, Hour, Latitude, Longitude, Miles, Number, Point, Quarter, Reach, Storm,
-  Strength, Winds,
+  Advisory, Distance, Hour, Issued, Latitude, Longitude, Miles, Number, Point, Quarter, Reach,
+  Storm, Strength, Winds,
 }
 
 pub table Problem   | message: Str {
@@ -116,13 +116,10 @@ fn read_storm(group: [u8]) -> Storm? { Storm.of(try digits(group, 6)) }
 fn read_number(group: [u8]) -> Number? { Number.of(try digits(group, 3)) }
 fn read_hour(group: [u8]) -> Hour? { Hour.of(try digits(try group.strip_prefix("90"), 3)) }
 
-fn read_time(group: [u8]) -> Moment? {
+fn read_time(group: [u8]) -> Issued? {
   stamp = try digits(group, 10)
   date = try time.Date.of(stamp / 1_000_000, stamp / 10_000 % 100, stamp / 100 % 100)
-
-  // Python has no year 0, and a forecast from 9999 could run off the end of the calendar.
-  if date.year is 0 | 9999 { return none }
-  date.at(try time.TimeOfDay.of(stamp % 100, 0, 0))
+  Issued.of(date.at(try time.TimeOfDay.of(stamp % 100, 0, 0)))
 }
 
 fn read_latitude(group: [u8]) -> (GlobePart, Latitude)? {

@@ -26,6 +26,12 @@ test "the northern half of the globe, to its edges" {
   expect start.latitude == 900 and start.longitude == longitude
 }
 
+test "the first and last hours that the code can hold" {
+  (stamp, issued) =
+    each(("0001010100", "0001-01-01T00:00:00Z"), ("9998123123", "9998-12-31T23:00:00Z"))
+  expect read_first(sample.replace("2027010406", stamp)).issued == time.parse(issued)
+}
+
 test "each kind of damage is rejected with its line" {
   (good, bad, line, problem) = each(
     ("CYCLONE", "CYCLOPS", 1, Problem.no_start),
@@ -34,6 +40,8 @@ test "each kind of damage is rejected with its line" {
     (" 012", " 000", 1, Problem.bad_number),
     ("2027010406", "2027022906", 1, Problem.bad_time),
     ("2027010406", "2027010424", 1, Problem.bad_time),
+    ("2027010406", "0000123123", 1, Problem.bad_time),
+    ("2027010406", "9999010100", 1, Problem.bad_time),
     ("2027010406", "9999123123", 1, Problem.bad_time),
     ("90000", "=", 2, Problem.bad_hour),
     ("90000", "90006", 2, Problem.hour_out_of_order),

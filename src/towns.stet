@@ -1,7 +1,7 @@
 // Coastal towns, and where each lies from a storm's center.
 import csv
 import ./advisory { Quarter }
-import ./track { Center }
+import ./track { Center, Leg, Minute }
 
 pub type Name = Text where not it.is_blank(), "can't be blank"
 pub type DegreesNorth = F64 where -90.0 <= it <= 90.0, "must be -90 to 90"
@@ -57,4 +57,44 @@ claim every offset: Offset {
     or offset.is_in(:southeast)
     or offset.is_in(:southwest)
     or offset.is_in(:northwest)
+}
+
+// What the proofs about spells suppose of `offset_from`, since the prover can't follow its sines
+// and cosines: a town's offset changes no faster than the center moves. towns.tests tries it.
+pub spec fn keeps_pace(leg: Leg, town: Town) -> Bool {
+  opaque
+  every minute in 0..leg.minutes {
+    every later in minute..leg.minutes { keeps_pace_between(leg, town, minute, later) }
+  }
+}
+
+pub spec fn keeps_pace_between(leg: Leg, town: Town, minute: Minute, later: Minute) -> Bool {
+  require minute <= later < leg.minutes
+
+  was = town.offset_from(leg.center(minute))
+  now = town.offset_from(leg.center(later))
+  is_within_reach(was, now, top_speed(leg), later - minute)
+}
+
+// In miles a minute. A tenth of a degree is a little over 6.004 miles at most.
+pub spec fn top_speed(leg: Leg) -> F64 {
+  tenths = (leg.to.latitude - leg.from.latitude).abs()
+    + track.eastward(leg.from.longitude, leg.to.longitude).abs()
+  F64(tenths) * 6.01 / F64(leg.minutes)
+}
+
+pub spec fn is_within_reach(was: Offset, now: Offset, speed: F64, minutes: Minute) -> Bool {
+  // A center that moves is rounded to a millionth of a degree.
+  most = if speed == 0.0 { 0.0 } else { speed * F64(minutes) + 0.0005 }
+  is_on_globe(was)
+    and is_on_globe(now)
+    and (now.miles - was.miles).abs() <= most
+    and (now.east - was.east).abs() <= most
+    and (now.north - was.north).abs() <= most
+}
+
+pub spec fn is_on_globe(offset: Offset) -> Bool {
+  0.0 <= offset.miles <= 11_000.0
+    and offset.east.abs() <= 11_000.0
+    and offset.north.abs() <= 11_000.0
 }

@@ -1,3 +1,5 @@
+import ./advisory { Latitude, Longitude, Point }
+
 test "columns are found by name" {
   expect decode("longitude,name,people,latitude\n-175.2, Nukuʻalofa ,23000, -21.14\n")
     == [Town { name: "Nukuʻalofa", latitude: -21.14, longitude: -175.2 }]
@@ -35,4 +37,58 @@ test "a town's quarter goes by its bearing, and a line belongs to both sides" {
   found = offset(latitude, longitude, (-16, 180))
   expect Quarter.all.filter(quarter => found.is_in(quarter)).map(quarter => quarter.label).join(" ")
     == labels
+}
+
+fn leg_between(from: (Latitude, Longitude), to: (Latitude, Longitude), minutes: Minute) -> Leg {
+  winds = advisory.all_omitted
+  Leg {
+    from: Point { hour: 0, latitude: from.0, longitude: from.1, winds },
+    to: Point { hour: minutes / 60, latitude: to.0, longitude: to.1, winds },
+    minutes,
+  }
+}
+
+fn check_pace(leg: Leg, town: Town, minute: Minute, later: Minute) {
+  require minute <= later < leg.minutes
+  tested claim keeps_pace_between(leg, town, minute, later)
+}
+
+// Tries short and long spans, from minutes all along the leg.
+fn check_spans(leg: Leg, town: Town) {
+  for part in 0..8 {
+    minute = leg.minutes * part / 8
+    for span in [0, 1, 2, 7, 59, 700, 59_939] {
+      check_pace(leg, town, minute, min(minute + span, leg.minutes - 1))
+    }
+  }
+}
+
+type Hours = Int where 1 <= it <= 999
+
+test "an offset keeps pace with a center that goes anywhere" (
+  from: (Latitude, Longitude),
+  to: (Latitude, Longitude),
+  hours: Hours,
+  town: Town,
+) {
+  check_spans(leg_between(from, to, 60 * hours), town)
+}
+
+// The limit is tightest along the equator or a meridian, and rounding counts most in a slow storm.
+test "an offset keeps pace at the poles, the date line and the far side of the globe" {
+  for from in [(0, 0), (0, 1800), (-900, 0), (899, -1800), (-170, 1799)] {
+    for to in [from, (from.0 + 1, from.1), (from.0, -1799), (0, 1), (900, from.1), (0, -1800)] {
+      for (latitude, longitude) in [
+        (0.0, 0.0),
+        (0.0, 180.0),
+        (0.0, 90.0),
+        (90.0, 0.0),
+        (17.0, -0.1),
+      ] {
+        for hours in [1, 12, 999] {
+          check_spans(leg_between(from, to, 60 * hours), Town { name: "A", latitude, longitude })
+        }
+      }
+    }
+  }
 }

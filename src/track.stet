@@ -8,6 +8,17 @@ pub data Leg { from: Point, to: Point, minutes: Minute } where minutes > 0
 
 // The last point is a leg of its own, which lasts for the forecast's final minute.
 pub fn legs(forecast: Advisory) -> List<Leg> {
+  // Each point starts a leg, which runs to the next point.
+  claim result.size == forecast.points.size
+  claim every at, leg in result {
+    leg.from == forecast.points[at]
+      and if at + 1 < result.size {
+        leg.to == forecast.points[at + 1] and leg.from.hour * 60 + leg.minutes == leg.to.hour * 60
+      } else {
+        leg.to == leg.from and leg.minutes == 1
+      }
+  }
+
   List.filled_by(forecast.points.size, at => {
     from = forecast.points[at]
     match forecast.points.get(at + 1) {
