@@ -40,7 +40,12 @@ pub type Winds = [Reach; 12]
 
 pub const all_omitted: Winds = [Reach { distance: :unknown, is_restored: true }; 12]
 
-pub fn slot(strength: Strength, quarter: Quarter) -> Int { Int(strength) * 4 + Int(quarter) }
+pub fn slot(strength: Strength, quarter: Quarter) -> Int {
+  // No two winds share a slot, so one's distance is never taken for another's.
+  claim Strength.all[result / 4] == strength and Quarter.all[result % 4] == quarter
+
+  Int(strength) * 4 + Int(quarter)
+}
 
 pub data Point { hour: Hour, latitude: Latitude, longitude: Longitude, winds: Winds }
 

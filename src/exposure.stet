@@ -1,5 +1,5 @@
 // Works out, to the minute, when a town lies inside a forecast's winds.
-import ./advisory { Advisory, Quarter, Strength }
+import ./advisory { Advisory, Miles, Quarter, Strength }
 import ./towns { Offset, Town, is_on_globe, is_within_reach, keeps_pace, top_speed }
 import ./track { Edge, Leg, Minute }
 

@@ -43,27 +43,32 @@ test "a storm with no wind doesn't reach even its center" {
   expect timeline("90000 11000 20000 31000 32000 33000 34000", (0.0, 0.0)) == [(:outside, 0, 0)]
 }
 
-// Generated storms wander within three degrees of a place where the arithmetic is awkward.
-table Basin | latitude: Int | longitude: Int {
-  date_line | -170          | 1800
-  equator   | 0             | 0
-  pole      | 870           | -900
+// Generated storms wander within three degrees of a place where the arithmetic is awkward, or else
+// leap about the whole globe with winds that reach up to 975 miles. `tenths` is the size of a nudge
+// to the north and to the east.
+table Basin | latitude: Int | longitude: Int | tenths: (Int, Int) | miles: Int {
+  date_line | -170          | 1800           | (1, 1)             | 10
+  equator   | 0             | 0              | (1, 1)             | 10
+  pole      | 870           | -900           | (1, 1)             | 10
+  globe     | 0             | 1800           | (30, 60)           | 39
 }
 
 type Nudge = Int where -30 <= it <= 30
 type Hours = Int where 1 <= it <= 12
-type Tens = Int where -2 <= it <= 25  // Tens of miles, or unknown if it's negative.
-type Step { hours: Hours, north: Nudge, east: Nudge, winds: [Tens; 12] }
+type Units = Int where -2 <= it <= 25  // Of the basin's miles, or unknown if it's negative.
+type Step { hours: Hours, north: Nudge, east: Nudge, winds: [Units; 12] }
 type Case { basin: Basin, steps: [Step; 3], north: Nudge, east: Nudge, strength: Strength }
 
+fn Basin.latitude_at(self, north: Nudge) -> Int { @latitude + north * @tenths.0 }
+
 fn Basin.longitude_at(self, east: Nudge) -> Int {
-  (@longitude + east + 1800).floor_mod(3600) - 1800
+  (@longitude + east * @tenths.1 + 1800).floor_mod(3600) - 1800
 }
 
 fn Case.town(self) -> Town {
   Town {
     name: "A",
-    latitude: F64(@basin.latitude + @north) / 10.0,
+    latitude: F64(@basin.latitude_at(@north)) / 10.0,
     longitude: F64(@basin.longitude_at(@east)) / 10.0,
   }
 }
@@ -71,12 +76,15 @@ fn Case.town(self) -> Town {
 fn Case.forecast(self) -> Advisory {
   var points = List<Point>(), hour = 0
   for step in @steps {
-    winds =
-      winds_of(step.winds.map(tens => if tens < 0 { Distance.unknown } else { :miles(10 * tens) }))
+    winds = winds_of(step.winds.map(units => if units < 0 {
+      Distance.unknown
+    } else {
+      :miles(@basin.miles * units)
+    }))
 
     points.push(Point {
       hour,
-      latitude: @basin.latitude + step.north,
+      latitude: @basin.latitude_at(step.north),
       longitude: @basin.longitude_at(step.east),
       winds,
     })
@@ -130,7 +138,8 @@ fn model(points: [Point], town: (F64, F64), strength: Strength, minute: Int) -> 
     F64(minute - a.hour * 60) / F64((b.hour - a.hour) * 60)
   }
 
-  turn = try [-3600, 0, 3600].min_by(each => (b.longitude + each - a.longitude).abs())
+  // A tie goes to the first, which is eastward.
+  turn = try [3600, 0, -3600].min_by(each => (b.longitude + each - a.longitude).abs())
   latitude = (F64(a.latitude) * (1.0 - part) + F64(b.latitude) * part) / 10.0
   longitude = (F64(a.longitude) * (1.0 - part) + F64(b.longitude + turn) * part) / 10.0
   miles = haversine((latitude, longitude), town)

@@ -71,7 +71,7 @@ test "an offset keeps pace with a center that goes anywhere" (
   hours: Hours,
   town: Town,
 ) {
-  check_spans(leg_between(from, to, 60 * hours), town)
+  expect check_spans(leg_between(from, to, 60 * hours), town) succeeds
 }
 
 // The limit is tightest along the equator or a meridian, and rounding counts most in a slow storm.
@@ -86,7 +86,11 @@ test "an offset keeps pace at the poles, the date line and the far side of the g
         (17.0, -0.1),
       ] {
         for hours in [1, 12, 999] {
-          check_spans(leg_between(from, to, 60 * hours), Town { name: "A", latitude, longitude })
+          expect check_spans(leg_between(from, to, 60 * hours), Town {
+            name: "A",
+            latitude,
+            longitude,
+          }) succeeds
         }
       }
     }

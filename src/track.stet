@@ -43,6 +43,8 @@ pub data Center { latitude: Int, longitude: Int }
 pub const degree = 1_000_000
 const tenth = degree / 10
 
+spec fn is_between(value: Int, a: Int, b: Int) -> Bool { min(a, b) <= value <= max(a, b) }
+
 pub fn Leg.center(self, minute: Minute) -> Center {
   require minute <= @minutes
 
@@ -61,6 +63,23 @@ pub fn Leg.center(self, minute: Minute) -> Center {
     @to.longitude * tenth - 360 * degree <= result.longitude <= @from.longitude * tenth
   }
 
+  // Otherwise it stays between the two points, unless they're half a turn apart.
+  claim if (@to.longitude - @from.longitude).abs() < 1800 {
+    is_between(result.longitude, @from.longitude * tenth, @to.longitude * tenth)
+  }
+
+  claim is_between(result.latitude, @from.latitude * tenth, @to.latitude * tenth)
+
+  // Its pace is even, to within a millionth of a degree.
+  claim (
+    (result.latitude - @from.latitude * tenth) * @minutes
+      - (@to.latitude - @from.latitude) * tenth * minute
+  ).abs() < @minutes
+  claim (
+    (result.longitude - @from.longitude * tenth) * @minutes
+      - eastward(@from.longitude, @to.longitude) * tenth * minute
+  ).abs() < @minutes
+
   north = (@to.latitude - @from.latitude) * tenth
   east = eastward(@from.longitude, @to.longitude) * tenth
   Center {
@@ -73,6 +92,21 @@ pub fn Leg.center(self, minute: Minute) -> Center {
 pub type Edge = known(miles: F64, growth: F64) | unknown
 
 pub fn Leg.edge(self, minute: Minute, strength: Strength, quarter: Quarter) -> Edge {
+  spec was = @from.reach(strength, quarter).distance
+  spec will_be = @to.reach(strength, quarter).distance
+
+  // A distance that's unknown at a point is unknown all the way to the points on either side.
+  claim (result is :unknown) == (was is :unknown or (minute > 0 and will_be is :unknown))
+
+  // A known one starts as it was given, and changes at an even pace.
+  claim if result is :known(miles, _) and was is :miles(first) {
+    if minute == 0 {
+      miles == F64(first)
+    } else if will_be is :miles(last) and minute <= @minutes {
+      (miles - (F64(first) + F64(last - first) * F64(minute) / F64(@minutes))).abs() <= 0.000001
+    }
+  }
+
   :miles(start) = @from.reach(strength, quarter).distance else return :unknown
   match @to.reach(strength, quarter).distance {
     :miles(end) => {

@@ -46,10 +46,25 @@ proof fn speed_range(leg: Leg) {
   claim top_speed(leg) == 0.0 or 0.0001 <= top_speed(leg) <= 22_000.0
 }
 
+proof fn growth_range(start: Miles, end: Miles, minute: Minute, minutes: Minute) {
+  require minute <= minutes, minutes > 0
+
+  spec growth = F64(end - start) / F64(minutes)
+  claim growth == 0.0 or 0.000016 <= growth.abs() <= 1000.0
+  claim -1.0 <= F64(start) + growth * F64(minute) <= 1000.0
+
+  cases start < end, start == end
+}
+
 proof fn edge_range(leg: Leg, minute: Minute, wind: Strength, quarter: Quarter) {
   require minute <= leg.minutes
   claim if leg.edge(minute, wind, quarter) is :known(miles, growth) {
     -1.0 <= miles <= 1000.0 and (growth == 0.0 or 0.000016 <= growth.abs() <= 1000.0)
+  }
+
+  if leg.from.reach(wind, quarter).distance is :miles(start)
+      and leg.to.reach(wind, quarter).distance is :miles(end) {
+    growth_range(start, end, minute, leg.minutes)
   }
 }
 
@@ -63,6 +78,9 @@ proof fn even_growth(start: F64, growth: F64, minute: Minute, passed: Minute) {
   require 0.0 <= start <= 1000.0, growth.abs() <= 1000.0, minute + passed <= 999 * 60
   claim ((start + growth * F64(minute + passed)) - (start + growth * F64(minute))).abs()
     <= growth.abs() * F64(passed) + 0.00001
+  claim if growth == 0.0 {
+    start + growth * F64(minute + passed) == start + growth * F64(minute)
+  }
 }
 
 spec fn has_grown(before: F64, after: F64, growth: F64, passed: Minute) -> Bool {
