@@ -1,5 +1,8 @@
 // When an advisory has the winds reaching a town, and how that moved since the one before.
+import ./advisory { Advisory, Quarter, Strength }
 import ./exposure { Spell }
+import ./towns { Town }
+import ./track
 
 pub type Arrival =
   | clear    // The town is outside for the whole forecast.
@@ -7,7 +10,49 @@ pub type Arrival =
   | at(Moment)
   | unknown(earliest: Moment, latest: Moment?)  // With no latest, they may not come at all.
 
-pub fn of(spells: [Spell]) -> Arrival {
+// Someone who reads this arrival would take the town to be calm at this moment.
+spec fn implies_calm(arrival: Arrival, moment: Moment) -> Bool {
+  match arrival {
+    :clear => true
+    :already => false
+    :at(earliest) | :unknown(earliest, _) => moment < earliest
+  }
+}
+
+pub fn predicted(forecast: Advisory, town: Town, strength: Strength) -> Arrival {
+  // Until its arrival, the town is outside the winds, and the distances that say so are known.
+  claim every leg in track.legs(forecast) {
+    every minute in 0..leg.minutes {
+      if towns.keeps_pace(leg, town)
+          and implies_calm(result, forecast.time_of(leg.from) + 1m * minute) {
+        exposure.seen(leg, minute, town, strength) is :outside and every quarter: Quarter {
+          if town.offset_from(leg.center(minute)).is_in(quarter) {
+            leg.edge(minute, strength, quarter) is :known(_, _)
+          }
+        }
+      }
+    }
+  }
+
+  // At its arrival time, it's inside.
+  claim every leg in track.legs(forecast) {
+    every minute in 0..leg.minutes {
+      if towns.keeps_pace(leg, town) and result == :at(forecast.time_of(leg.from) + 1m * minute) {
+        exposure.seen(leg, minute, town, strength) is :inside
+      }
+    }
+  }
+
+  // It's never given as earlier or as less certain than the spells have it.
+  spec spells = exposure.spells(forecast, town, strength)
+  claim if result is :already { spells[0].exposure is :inside }
+  claim if result is :at(time) { exposure.says(spells, time, :inside) }
+  claim if result is :unknown(earliest, _) { exposure.says(spells, earliest, :unknown) }
+
+  of(exposure.spells(forecast, town, strength))
+}
+
+fn of(spells: [Spell]) -> Arrival {
   // A town is only clear if it's known to be outside throughout.
   claim (result is :clear) == spells.all(spell => spell.exposure is :outside)
 
@@ -16,6 +61,18 @@ pub fn of(spells: [Spell]) -> Arrival {
     any at in 1..spells.size {
       spells[at].exposure is :inside
         and spells[at].first == time
+        and every before in 0..at { spells[before].exposure is :outside }
+    }
+  }
+
+  claim (result is :already) == (spells.first()?.exposure == :inside)
+
+  // It's only unknown if an unknown spell comes first, and then it's possible from that one's
+  // start.
+  claim if result is :unknown(earliest, _) {
+    any at in 0..spells.size {
+      spells[at].exposure is :unknown
+        and spells[at].first == earliest
         and every before in 0..at { spells[before].exposure is :outside }
     }
   }
@@ -49,6 +106,13 @@ pub fn shift(earlier: Arrival, later: Arrival, start: Moment, end: Moment) -> Sh
 
   // An unknown arrival never makes a threat look new, dropped or over.
   claim (result is :unknown) == (earlier is :unknown(_, _) or later is :unknown(_, _))
+
+  // A threat is only called off by a forecast that covers its time, and it never just vanishes.
+  claim (result is :dropped) == (earlier is :at(was) and later is :clear and start <= was <= end)
+  claim (result is :not_covered)
+    == (earlier is :at(was) and later is :clear and not (start <= was <= end))
+  claim (result is :ended) == (earlier is :already and later is :clear)
+  claim (result is :still_clear) == (earlier is :clear and later is :clear)
 
   match (earlier, later) {
     (:unknown(_, _), _) | (_, :unknown(_, _)) => :unknown

@@ -75,7 +75,7 @@ pub fn shifts(advisories: [Advisory], coast: [Town], strength: Strength) -> Text
   ]
   for storm in advisories.chunks_by(forecast => forecast.storm) {
     for town in coast {
-      arrivals = storm.map(forecast => arrival.of(exposure.spells(forecast, town, strength)))
+      arrivals = storm.map(forecast => arrival.predicted(forecast, town, strength))
       if arrivals[0] is not :clear {
         rows.push(town_cells(storm[0], town) + ["first", arrival_cell(arrivals[0])])
       }
