@@ -7,6 +7,7 @@ import ./advisory { Advisory, Point, Strength }
 import ./archive { Archive }
 import ./code { Rejection }
 import ./compare
+import ./exposure
 import ./flags { Inversion }
 import ./old_reader { OldReader }
 import ./tables
@@ -118,6 +119,12 @@ fn run(command: Command) -> Report {
     every archive.decode(_) returned decoded {
       decoded.rejections.is_empty() and not decoded.advisories.any(flags.is_flagged)
     }
+  }
+
+  // Only the winds that --knots asks for are worked out.
+  claim before exposure.spells(_, _, strength) {
+    command is :winds(_, _, threshold) | :shifts(_, _, threshold)
+      and strength.knots == threshold.knots
   }
 
   text = io.read(command.archive())

@@ -4,7 +4,7 @@ import unicode { Align }
 import ./advisory { Advisory, Quarter, Strength }
 import ./arrival { Arrival, Shift }
 import ./compare { Difference }
-import ./exposure
+import ./exposure { Spell }
 import ./flags
 import ./towns { Town }
 
@@ -48,51 +48,131 @@ pub fn compared(count: Int, differences: [Difference]) -> Text {
 }
 
 pub fn winds(advisories: [Advisory], coast: [Town], strength: Strength) -> Text {
+  claim before unicode.format_table(rows, _) {
+    every storm in advisories.chunks_by(forecast => forecast.storm) {
+      every town in coast { has_all(rows, wind_rows(storm, town, strength)) }
+    }
+  }
+
   var rows: List<List<Text>> = [
     ["storm", "town", "adv", "{strength.knots} kt", "from (UTC)", "through"],
   ]
   for storm in advisories.chunks_by(forecast => forecast.storm) {
-    for town in coast {
-      for forecast in storm {
-        for spell in exposure.spells(forecast, town, strength) {
-          if spell.exposure is :outside { continue }
-          through = time_cell(spell.last)
-            + (if spell.last == forecast.end() { " (forecast ends)" } else { "" })
-          rows.push(
-            town_cells(forecast, town) + [spell.exposure.name, time_cell(spell.first), through]
-          )
-        }
-      }
-    }
+    for town in coast { rows.append(wind_rows(storm, town, strength)) }
   }
 
   unicode.format_table(rows, [])
 }
 
+spec fn has_all(rows: [List<Text>], wanted: [List<Text>]) -> Bool {
+  every row in wanted { rows.has(row) }
+}
+
+// Lists one town's spells in each of a storm's advisories.
+fn wind_rows(storm: [Advisory], town: Town, strength: Strength) -> List<List<Text>> {
+  // A reader takes any time that isn't listed as calm, so only the outside spells are left out.
+  claim every forecast in storm {
+    every spell in exposure.spells(forecast, town, strength) {
+      if spell.exposure is not :outside { result.has(spell_row(forecast, town, spell)) }
+    }
+  }
+
+  var rows = List<List<Text>>()
+  for done, forecast in storm {
+    invariant every past in storm[..done] {
+      every spell in exposure.spells(past, town, strength) {
+        if spell.exposure is not :outside { rows.has(spell_row(past, town, spell)) }
+      }
+    }
+
+    rows.append(
+      exposure.spells(forecast, town, strength)
+        .filter(spell => spell.exposure is not :outside)
+        .map(spell => spell_row(forecast, town, spell))
+    )
+  }
+
+  rows
+}
+
+fn spell_row(forecast: Advisory, town: Town, spell: Spell) -> List<Text> {
+  through =
+    time_cell(spell.last) + (if spell.last == forecast.end() { " (forecast ends)" } else { "" })
+  town_cells(forecast, town) + [spell.exposure.name, time_cell(spell.first), through]
+}
+
 pub fn shifts(advisories: [Advisory], coast: [Town], strength: Strength) -> Text {
+  claim before unicode.format_table(rows, _) {
+    every storm in advisories.chunks_by(forecast => forecast.storm) {
+      every town in coast { has_all(rows, shift_rows(storm, town, strength)) }
+    }
+  }
+
   var rows: List<List<Text>> = [
     ["storm", "town", "adv", "shift", "arrival of {strength.knots} kt (UTC)"],
   ]
   for storm in advisories.chunks_by(forecast => forecast.storm) {
-    for town in coast {
-      arrivals = storm.map(forecast => arrival.predicted(forecast, town, strength))
-      if arrivals[0] is not :clear {
-        rows.push(town_cells(storm[0], town) + ["first", arrival_cell(arrivals[0])])
-      }
-
-      for at in 1..storm.size {
-        shift = arrival.shift(arrivals[at - 1], arrivals[at], storm[at].issued, storm[at].end())
-        if shift_cell(shift) is some(cell) {
-          rows.push(town_cells(storm[at], town) + [cell, arrival_cell(arrivals[at])])
-        }
-      }
-    }
+    for town in coast { rows.append(shift_rows(storm, town, strength)) }
   }
 
   unicode.format_table(rows, [])
 }
 
+// What the shift column should say for one of a storm's advisories, if it should have a row.
+spec fn due_shift(storm: [Advisory], at: Int, town: Town, strength: Strength) -> Text? {
+  require 0 <= at < storm.size
+
+  now = arrival.predicted(storm[at], town, strength)
+  if at == 0 {
+    return if now is :clear { none } else { "first" }
+  }
+
+  shift_cell(
+    arrival.shift(
+      arrival.predicted(storm[at - 1], town, strength),
+      now,
+      storm[at].issued,
+      storm[at].end(),
+    )
+  )
+}
+
+// Lists how one town's arrival moved over a storm's advisories.
+fn shift_rows(storm: [Advisory], town: Town, strength: Strength) -> List<List<Text>> {
+  require storm.size > 0
+  claim every at, forecast in storm {
+    if due_shift(storm, at, town, strength) is some(cell) {
+      result.has(shift_row(forecast, town, cell, arrival.predicted(forecast, town, strength)))
+    }
+  }
+
+  // There are no other rows.
+  claim every row in result {
+    any at, forecast in storm {
+      due_shift(storm, at, town, strength) is some(cell)
+        and row == shift_row(forecast, town, cell, arrival.predicted(forecast, town, strength))
+    }
+  }
+
+  arrivals = storm.map(forecast => arrival.predicted(forecast, town, strength))
+  var rows = List<List<Text>>()
+  if arrivals[0] is not :clear { rows.push(shift_row(storm[0], town, "first", arrivals[0])) }
+  for at in 1..storm.size {
+    shift = arrival.shift(arrivals[at - 1], arrivals[at], storm[at].issued, storm[at].end())
+    if shift_cell(shift) is some(cell) { rows.push(shift_row(storm[at], town, cell, arrivals[at])) }
+  }
+
+  rows
+}
+
+fn shift_row(forecast: Advisory, town: Town, shift: Str, predicted: Arrival) -> List<Text> {
+  town_cells(forecast, town) + [shift, arrival_cell(predicted)]
+}
+
 fn arrival_cell(predicted: Arrival) -> Text {
+  claim (result == "none") == (predicted is :clear)
+  claim if predicted is :unknown(_, _) { result.starts_with("unknown") }
+
   match predicted {
     :clear => "none"
     :already => "already inside"
@@ -104,6 +184,12 @@ fn arrival_cell(predicted: Arrival) -> Text {
 
 // A town that stays clear gets no row.
 fn shift_cell(shift: Shift) -> Text? {
+  claim (result is none) == (shift is :still_clear)
+
+  // These words tell a reader that a threat is over, so nothing else may be printed as them.
+  claim (result == "dropped") == (shift is :dropped)
+  claim (result == "ended") == (shift is :ended)
+
   match shift {
     :moved(by) => {
       minutes = by.seconds().abs() / 60
@@ -132,6 +218,8 @@ fn town_cells(forecast: Advisory, town: Town) -> List<Text> {
 }
 
 fn number_cell(forecast: Advisory) -> Text {
+  claim if flags.is_flagged(forecast) { result.ends_with("!") }
+
   "{forecast.number.zero_pad(3)}{if flags.is_flagged(forecast) { "!" } else { "" }}"
 }
 
