@@ -5,27 +5,153 @@ import ./code { Rejection }
 // The advisories are sorted by storm and number, and the rejections by line.
 pub data Archive { advisories: List<Advisory>, rejections: List<Rejection> }
 
+spec fn sorts_before(a: Advisory, b: Advisory) -> Bool {
+  a.storm < b.storm or (a.storm == b.storm and a.number < b.number)
+}
+
+spec fn is_in_order(advisories: [Advisory]) -> Bool {
+  every at, forecast in advisories {
+    every before in 0..at { sorts_before(advisories[before], forecast) }
+  }
+}
+
+spec fn follows(forecast: Advisory, previous: Advisory) -> Bool {
+  previous.storm == forecast.storm and previous.number == forecast.number - 1
+}
+
+// `forecast` is `coded`, with each omitted distance filled in as FORMAT.md says. Hour 0 repeats the
+// advisory that it follows if `archive` has that one, and is otherwise unknown.
+spec fn is_restored(forecast: Advisory, coded: Advisory, archive: [Advisory]) -> Bool {
+  spec start = forecast.points[0].winds
+  has_same_track(forecast.points, coded.points)
+    and (forecast.storm, forecast.number, forecast.issued)
+      == (coded.storm, coded.number, coded.issued)
+    and (every at in 1..forecast.points.size {
+      is_filled_in(forecast.points[at].winds, coded.points[at].winds, forecast.points[at - 1].winds)
+    })
+    and (every previous in archive {
+      if follows(forecast, previous) {
+        is_filled_in(start, coded.points[0].winds, previous.points[0].winds)
+      }
+    })
+    and ((any previous in archive { follows(forecast, previous) })
+      or is_filled_in(
+        start,
+        coded.points[0].winds,
+        [Reach { distance: :unknown, is_restored: true }; 12],
+      ))
+}
+
+spec fn has_same_track(points: [Point], coded: [Point]) -> Bool {
+  points.size == coded.size
+    and every at, point in points { point == Point { ..coded[at], winds: point.winds } }
+}
+
+spec fn is_same_advisory(a: Advisory, b: Advisory) -> Bool {
+  (a.storm, a.number) == (b.storm, b.number)
+}
+
+spec fn is_accounted_for(line: Int, coded: Advisory, archive: Archive) -> Bool {
+  archive.rejections.has(Rejection { line, problem: :repeated_advisory })
+    or any forecast in archive.advisories { is_same_advisory(forecast, coded) }
+}
+
 pub fn decode(text: [u8]) -> Archive {
+  // No advisory is left out in silence.
+  claim result.advisories.size + result.rejections.size == code.messages(text).size
+  claim every message in code.messages(text) {
+    if message.read() returns coded { is_accounted_for(message.line(), coded, result) }
+  }
+
+  // Each distance is one that the text gives for that storm, wind and quarter, or else unknown.
+  claim is_in_order(result.advisories)
+  claim every forecast in result.advisories {
+    any message in code.messages(text) {
+      message.read() returns coded and is_restored(forecast, coded, result.advisories)
+    }
+  }
+
   var readable = List<(Int, Advisory)>(), rejections = List<Rejection>()
-  for message in code.messages(text) {
+  messages = code.messages(text)
+  for done, message in messages {
+    invariant readable.size + rejections.size == done
+    invariant every each in readable {
+      any source in messages { source.read() returns coded and coded == each.1 }
+    }
+
+    invariant every source in messages[..done] {
+      if source.read() returns coded { readable.has((source.line(), coded)) }
+    }
+
     readable.push((message.line(), message.read())) catch rejection { rejections.push(rejection) }
   }
 
   readable.sort_by(((_, coded)) => (coded.storm, coded.number))
-  var advisories = List<Advisory>()
-  for copies in readable.chunks_by(((_, coded)) => (coded.storm, coded.number)) {
-    if copies is [(_, coded)] {
-      advisories.push(Advisory { ..coded, points: restored_points(coded, advisories.last()) })
+  var archive = restored(readable)
+  archive.rejections = rejections + archive.rejections
+  archive.rejections.sort_by(rejection => rejection.line)
+  archive
+}
+
+// An advisory is rejected if another has its storm and number, and is otherwise kept.
+spec fn is_settled(
+  readable: [(Int, Advisory)],
+  at: Int,
+  advisories: [Advisory],
+  rejections: [Rejection],
+) -> Bool {
+  require 0 <= at < readable.size
+
+  (line, coded) = readable[at]
+  is_kept = any forecast in advisories { is_same_advisory(forecast, coded) }
+  if any other in 0..readable.size { other != at and is_same_advisory(readable[other].1, coded) } {
+    not is_kept and rejections.has(Rejection { line, problem: :repeated_advisory })
+  } else {
+    is_kept
+  }
+}
+
+// Takes each advisory with its line, and rejects those that are repeated.
+fn restored(readable: [(Int, Advisory)]) -> Archive {
+  proved require every at, each in readable {
+    every before in 0..at { not sorts_before(each.1, readable[before].1) }
+  }
+
+  claim result.advisories.size + result.rejections.size == readable.size
+  claim every at in 0..readable.size {
+    is_settled(readable, at, result.advisories, result.rejections)
+  }
+
+  claim is_in_order(result.advisories)
+  claim every forecast in result.advisories {
+    any each in readable { is_restored(forecast, each.1, result.advisories) }
+  }
+
+  var advisories = List<Advisory>(), rejections = List<Rejection>()
+  for at, (line, coded) in readable {
+    invariant advisories.size + rejections.size == at
+    invariant every done in 0..at { is_settled(readable, done, advisories, rejections) }
+    invariant is_in_order(advisories)
+    invariant every forecast in advisories {
+      every later in at..readable.size { sorts_before(forecast, readable[later].1) }
+    }
+
+    invariant every forecast in advisories {
+      any each in readable { is_restored(forecast, each.1, advisories) }
+    }
+
+    if (at > 0 and is_copy(coded, readable[at - 1].1))
+        or (at + 1 < readable.size and is_copy(coded, readable[at + 1].1)) {
+      rejections.push(Rejection { line, problem: :repeated_advisory })
     } else {
-      for (line, _) in copies {
-        rejections.push(Rejection { line, problem: :repeated_advisory })
-      }
+      advisories.push(Advisory { ..coded, points: restored_points(coded, advisories.last()) })
     }
   }
 
-  rejections.sort_by(rejection => rejection.line)
   Archive { advisories, rejections }
 }
+
+fn is_copy(a: Advisory, b: Advisory) -> Bool { a.storm == b.storm and a.number == b.number }
 
 // A distance that was given or slashed stays as it is, and one that was omitted repeats `before`.
 spec fn is_filled_in(winds: Winds, coded: Winds, before: Winds) -> Bool {
@@ -40,6 +166,7 @@ fn restored_points(coded: Advisory, previous: read Advisory?) -> List<Point> {
   // Hour 0 is filled in from the same storm's preceding advisory, or else stays unknown. Each later
   // point is filled in from the one before it.
   claim result.size == coded.points.size
+  claim has_same_track(result, coded.points)
   claim if previous is some(last)
       and last.storm == coded.storm
       and last.number == coded.number - 1 {

@@ -38,3 +38,11 @@ test "neither copy of a repeated advisory is trusted" {
   expect decode(text).rejections
     == [1, 3].map(line => Rejection { line, problem: :repeated_advisory })
 }
+
+test "every copy is rejected, in order among the other rejections" {
+  again = coded("202601 002", ["31000"])
+  decoded = decode("{again}stray\n{again}{coded("202602 002", [""])}{again}")
+  expect decoded.advisories.map(kept => kept.storm) == [202602]
+  expect decoded.rejections.map(each => (each.line, each.problem))
+    == [(1, :repeated_advisory), (2, :no_start), (3, :repeated_advisory), (5, :repeated_advisory)]
+}

@@ -56,6 +56,15 @@ pub fn messages(archive: [u8]) -> List<Message> {
 
 // An omitted distance is unknown in the result, until it's restored.
 pub fn Message.read(self) -> Advisory {
+  // The hours start at 0 and rise, so the legs cover the forecast from the time that it was issued.
+  claim if succeeds {
+    result.points[0].hour == 0
+      and every at in 1..result.points.size { result.points[at - 1].hour < result.points[at].hour }
+  }
+
+  // Groups that were cut off are never taken as unchanged.
+  claim if succeeds { @groups[@groups.size - 1].text == "=" }
+
   if @groups[0].text != "CYCLONE" { fail Rejection { line: @line(), problem: :no_start } }
   if @groups[@groups.size - 1].text != "=" { fail Rejection { line: @line(), problem: :no_end } }
 

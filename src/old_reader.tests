@@ -55,6 +55,30 @@ test "what Python encodes, both readers decode" (steps: Steps) {
   expect decoded == OldReader.decode(text)
 }
 
+// With two storms and four numbers, advisories often follow, repeat or skip one another.
+type FewStorms = Int where 1 <= it <= 2
+type FewNumbers = Int where 1 <= it <= 4
+
+table Group | text: Str {
+  omitted   | ""
+  calm      | "31000"
+  given     | "31080"
+  slashed   | "31///"
+  damaged   | "31x"
+}
+
+test "the readers agree on repeated, missing and damaged advisories" (
+  advisories: List<(FewStorms, FewNumbers, Group, Group)>,
+) {
+  var text = ""
+  for (storm, number, first, second) in advisories {
+    text.add("CYCLONE 20260{storm} 00{number} 2026090100\n")
+    text.add("90000 11150 21400 {first.text} 90012 11150 21400 {second.text} =\n")
+  }
+
+  expect archive.decode(text) == OldReader.decode(text)
+}
+
 const sample: [u8] = embed "../sample/season.txt"
 
 test "the readers agree on an archive with any bytes changed or removed" (
