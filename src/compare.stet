@@ -6,6 +6,9 @@ import ./code { Rejection }
 pub data Difference { place: Text, field: Text, stet: Text, python: Text }
 
 pub fn differences(stet: Archive, python: Archive) -> List<Difference> {
+  // The readers are never said to agree when they don't.
+  claim if result.is_empty() { stet == python }
+
   var found = Findings {}
   var unmatched = Map.of(python.advisories, each => (each.title(), each))
   for ours in stet.advisories {
@@ -25,7 +28,9 @@ pub fn differences(stet: Archive, python: Archive) -> List<Difference> {
   }
 
   // Matching entries by name doesn't notice one that's repeated or out of order.
-  if found.differences.is_empty() and stet != python {
+  is_aligned =
+    lines_up(titles(stet), titles(python)) and lines_up(stet.rejections, python.rejections)
+  if not is_aligned or (found.differences.is_empty() and stet != python) {
     found.compare("archive", "entries", "in order", "repeated or reordered")
   }
 
@@ -35,6 +40,14 @@ pub fn differences(stet: Archive, python: Archive) -> List<Difference> {
 fn only_in(these: [Rejection], others: [Rejection]) -> List<Rejection> {
   known = Set.of(others)
   these.filter(each => not known.has(each))
+}
+
+fn titles(decoded: Archive) -> List<Text> { decoded.advisories.map(each => each.title()) }
+
+// Returns whether the entries that both lists have come equally often, and in the same order.
+fn lines_up<T: Key + Copy>(these: [T], others: [T]) -> Bool {
+  shared = Set.of(these).intersection(Set.of(others))
+  these.filter(each => shared.has(each)) == others.filter(each => shared.has(each))
 }
 
 type Findings { differences: List<Difference> = [] }

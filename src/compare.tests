@@ -38,3 +38,15 @@ test "what only one reader has is reported" {
   expect reported((edit python) => python.advisories.reverse())
     == ["entries: in order, repeated or reordered"]
 }
+
+test "one difference doesn't hide a repeated or reordered entry" {
+  expect reported((edit python) => {
+    python.advisories[3].points[0].latitude = 0
+    python.advisories.insert(0, Advisory { ..python.advisories[0], issued: Moment.epoch() })
+  }) == ["lat: 15.9S, 0.0N", "entries: in order, repeated or reordered"]
+
+  // Both rejections on line 1 are alike, and Python has only one of them.
+  expect differences(archive.decode("x = x =\nx"), archive.decode("x ="))
+      .map(each => "{each.place}: {each.field}")
+    == ["line 2: rejection", "archive: entries"]
+}

@@ -98,6 +98,19 @@ fn warnings(decoded: Archive) -> List<Text> {
   lines
 }
 
+// Prints every warning, and returns how many there were.
+fn warn(decoded: Archive) -> Int {
+  claim every line in warnings(decoded) {
+    any io.print_error(printed) returned _ { printed == line }
+  }
+
+  claim result == warnings(decoded).size
+
+  lines = warnings(decoded)
+  for line in lines { io.print_error(line) }
+  lines.size
+}
+
 fn Command.archive(self) -> Path {
   match self {
     :decode(file) | :compare(file) | :winds(file, _, _) | :shifts(file, _, _) => file.path()
@@ -107,17 +120,24 @@ fn Command.archive(self) -> Path {
 fn read_towns(file: cli.File) -> List<Town> { towns.decode(io.read_text(file.path())) }
 
 fn run(command: Command) -> Report {
-  // Every warning is printed, even if the command then fails.
+  // The warnings are printed, even if the command then fails.
   claim after archive.decode(_) returned decoded {
     every line in warnings(decoded) {
       any io.print_error(printed) returned _ { printed == line }
     }
   }
 
+  // A report is only clean if nothing was rejected or flagged, and the readers agreed.
   claim if succeeds { archive.decode returned _ }
   claim if succeeds and result.is_clean {
     every archive.decode(_) returned decoded {
       decoded.rejections.is_empty() and not decoded.advisories.any(flags.is_flagged)
+    }
+  }
+
+  claim if succeeds and result.is_clean and command is :compare(_) {
+    any archive.decode(text) returned ours {
+      any OldReader.decode(same_text) returned theirs { same_text == text and theirs == ours }
     }
   }
 
@@ -131,10 +151,7 @@ fn run(command: Command) -> Report {
   decoded = archive.decode(text)
 
   // The warnings come first, so that no command or later failure can leave them out.
-  found = warnings(decoded)
-  for warning in found { io.print_error(warning) }
-
-  var is_clean = found.is_empty()
+  var is_clean = warn(decoded) == 0
   table = match command {
     :decode(_) => tables.decoded(decoded.advisories)
     :compare(_) => {
