@@ -169,11 +169,11 @@ fn run(command: Command) -> Report {
 }
 
 fn main() -> u8 {
-  claim every run(_) returned report {
-    if result == 0 { report.is_clean }
-  }
-
+  // It only exits with 0 after a clean report, all of which was printed.
   claim if run failed { result == 2 }
+  claim if result == 0 {
+    every run(_) returned report { report.is_clean and io.printed() == report.table.bytes }
+  }
 
   command = cli.read<Command>("cyclone") catch e { return cli.report(e) }
   report = run(command) catch e {

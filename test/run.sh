@@ -31,6 +31,12 @@ expect_text out 'The readers agree on every field of 4 advisories.'
 expect_exit 1 "$PROGRAM" shifts season.txt towns.csv
 expect_text out 'Tubou       002   2h46 earlier'
 
+# A table that's cut short would read as calm weather, so losing output is an error.
+if [ -w /dev/full ]; then
+  expect_exit 2 sh -c '"$0" winds season.txt towns.csv > /dev/full' "$PROGRAM"
+  expect_text err 'the output is incomplete'
+fi
+
 expect_exit 2 "$PROGRAM" decode missing
 expect_text err 'no such file or folder'
 
