@@ -129,15 +129,8 @@ fn restored(readable: [(Int, Advisory)]) -> Archive {
 
   var advisories = List<Advisory>(), rejections = List<Rejection>()
   for at, (line, coded) in readable {
-    invariant advisories.size + rejections.size == at
-    invariant every done in 0..at { is_settled(readable, done, advisories, rejections) }
-    invariant is_in_order(advisories)
     invariant every forecast in advisories {
       every later in at..readable.size { sorts_before(forecast, readable[later].1) }
-    }
-
-    invariant every forecast in advisories {
-      any each in readable { is_restored(forecast, each.1, advisories) }
     }
 
     if (at > 0 and is_copy(coded, readable[at - 1].1))

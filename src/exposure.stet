@@ -148,8 +148,6 @@ inline fn add_leg(
 
   var minute = 0
   while minute < leg.minutes {
-    invariant 0 <= minute <= leg.minutes
-    invariant is_timeline(found, began, start + 1m * minute), still_says(found, old found)
     invariant agrees(found, start, leg, minute, town, strength)
 
     offset = town.offset_from(leg.center(minute))

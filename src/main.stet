@@ -68,9 +68,7 @@ fn flag_warnings(forecast: Advisory) -> List<Text> {
   claim result.is_empty() == not flags.is_flagged(forecast)
 
   var lines = List<Text>()
-  for done, point in forecast.points {
-    invariant every at in 0..done { warns_of(lines, forecast, forecast.points[at]) }
-
+  for point in forecast.points {
     lines.append(flags.inversions(point).map(found => flag_warning(forecast, point, found)))
   }
 

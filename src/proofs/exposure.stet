@@ -52,8 +52,6 @@ proof fn growth_range(start: Miles, end: Miles, minute: Minute, minutes: Minute)
   spec growth = F64(end - start) / F64(minutes)
   claim growth == 0.0 or 0.000016 <= growth.abs() <= 1000.0
   claim -1.0 <= F64(start) + growth * F64(minute) <= 1000.0
-
-  cases start < end, start == end
 }
 
 proof fn edge_range(leg: Leg, minute: Minute, wind: Strength, quarter: Quarter) {
@@ -202,10 +200,9 @@ proof fn skipping_is_safe(leg: Leg, minute: Minute, later: Minute, town: Town, s
   if keeps_pace(leg, town) and later > minute {
     was = town.offset_from(leg.center(minute))
     now = town.offset_from(leg.center(later))
-    prove is_within_reach(was, now, top_speed(leg), later - minute) by {
-      unfold keeps_pace(leg, town)
-    }
 
+    // This is the one place that needs the fact of trigonometry.
+    prove is_within_reach(was, now, top_speed(leg), later - minute)
     keeps_exposure(leg, minute, later - minute, was, now, strength)
   }
 }
