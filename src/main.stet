@@ -167,6 +167,8 @@ fn run(command: Command) -> Report {
 }
 
 fn main() -> u8 {
+  claim after cli.read<Command>(_, _, _, _, _) returned asked { run(asked) called }
+
   // It only exits with 0 after a clean report, all of which was printed.
   claim if run failed { result == 2 }
   claim if result == 0 {
