@@ -49,6 +49,20 @@ class AdvisoryCode(unittest.TestCase):
         self.assertEqual(northeast_reaches(archive), [[Reach(0)], [Reach(None, True)]])
         self.assertEqual(decode(archive)[1], [Rejection(2, "no_end")])
 
+    def test_advisories_may_come_from_a_generator(self):
+        season = [Advisory(202607, number, ISSUED, [point(0, 120)]) for number in [1, 2]]
+        self.assertEqual(encode(each for each in season), encode(season))
+
+    def test_a_wind_that_has_no_group_is_refused(self):
+        start = point(0, 120)
+        start.winds[48, "NE"] = Reach(80)
+        with self.assertRaises(ValueError):
+            encode([Advisory(202607, 1, ISSUED, [start])])
+
+    def test_a_distance_given_as_text_is_refused(self):
+        with self.assertRaises(ValueError):
+            encode([Advisory(202607, 1, ISSUED, [point(0, "12")])])
+
     def test_what_the_code_cannot_hold_is_refused(self):
         for issued, points in [
             (ISSUED, []),
