@@ -1,9 +1,10 @@
 #!/usr/bin/env python3
 """Tests the Python module by itself."""
 
+import random
 import sys
 import unittest
-from datetime import datetime, timezone
+from datetime import datetime, timedelta, timezone
 from pathlib import Path
 
 sys.dont_write_bytecode = True
@@ -21,6 +22,43 @@ def point(hour, northeast, longitude=1792):
 
 def northeast_reaches(archive):
     return [[each.winds[34, "NE"] for each in advisory.points] for advisory in decode(archive)[0]]
+
+
+def meaning(advisory):
+    """Returns all that an advisory says, without which of its groups were omitted."""
+    return advisory.storm, advisory.number, advisory.issued, [
+        (each.hour, each.latitude, each.longitude, {wind: reach.miles for wind, reach in each.winds.items()})
+        for each in advisory.points
+    ]
+
+
+def random_season(rng):
+    """Returns advisories in any order, which often follow one another and repeat a distance."""
+    names = rng.sample([(storm, number) for storm in [7, 202607] for number in [1, 2, 3]], rng.randint(1, 6))
+    return [
+        Advisory(storm, number, ISSUED, [point(12 * at, rng.choice([0, 120, None])) for at in range(rng.randint(1, 3))])
+        for storm, number in names
+    ]
+
+
+def spoil(rng, advisory):
+    """Changes one part of an advisory, to what the code may be unable to hold."""
+    value = rng.choice([-1, 2, 1000, 10**6, 12.0, 12.5, "12", "///", None])
+    some_point = rng.choice(advisory.points)
+    match rng.choice(["storm", "number", "issued", "hour", "latitude", "longitude", "miles", "extra", "missing"]):
+        case "storm" | "number" as field:
+            setattr(advisory, field, value)
+        case "issued":
+            zone = timezone(timedelta(minutes=rng.choice([-300, 0, 300, 330])))
+            advisory.issued = rng.choice([datetime.min, ISSUED, datetime(9999, 12, 31, 23)]).replace(tzinfo=zone)
+        case "miles":
+            some_point.winds[34, "NE"] = Reach(value)
+        case "extra":
+            some_point.winds[48, "NE"] = Reach(80)
+        case "missing":
+            del some_point.winds[34, "NE"]
+        case field:
+            setattr(some_point, field, value)
 
 
 class AdvisoryCode(unittest.TestCase):
@@ -62,6 +100,24 @@ class AdvisoryCode(unittest.TestCase):
     def test_a_distance_given_as_text_is_refused(self):
         with self.assertRaises(ValueError):
             encode([Advisory(202607, 1, ISSUED, [point(0, "12")])])
+
+    def test_an_archive_says_just_what_was_given_or_else_is_refused(self):
+        for seed in range(2000):
+            rng = random.Random(seed)
+            season = random_season(rng)
+            is_spoiled = rng.random() < 0.7
+            if is_spoiled:
+                spoil(rng, rng.choice(season))
+
+            with self.subTest(seed=seed):
+                try:
+                    archive = encode(rng.choice([list, tuple, iter])(season))
+                except ValueError:
+                    self.assertTrue(is_spoiled)
+                else:
+                    advisories, rejections = decode(archive)
+                    self.assertEqual(rejections, [])
+                    self.assertCountEqual(map(meaning, advisories), map(meaning, season))
 
     def test_what_the_code_cannot_hold_is_refused(self):
         for issued, points in [
