@@ -57,6 +57,33 @@ def encode(advisories):
 
     Raises ValueError if the code can't hold the advisories.
     """
+    advisories = list(advisories)
+    try:
+        lines = _encode_lines(advisories)
+    except (KeyError, OverflowError, TypeError) as error:
+        raise ValueError(f"a field is missing, out of range or of the wrong type: {error!r}") from error
+
+    archive = "".join(line + "\n" for line in lines).encode()
+    written, rejections = decode(archive)
+    if rejections:
+        raise ValueError(f"{rejections[0].problem}: {lines[rejections[0].line - 1]}")
+
+    contents = {(each.storm, each.number): _contents(each) for each in written}
+    for advisory in advisories:
+        if contents.get((advisory.storm, advisory.number)) != _contents(advisory):
+            raise ValueError(f"storm {advisory.storm!r} advisory {advisory.number!r} would read back differently")
+    return archive
+
+
+def _contents(advisory):
+    """Returns what an advisory forecasts, without which of its groups were omitted."""
+    return advisory.issued.astimezone(timezone.utc), [
+        (point.hour, point.latitude, point.longitude, {wind: reach.miles for wind, reach in point.winds.items()})
+        for point in advisory.points
+    ]
+
+
+def _encode_lines(advisories):
     starts = {(each.storm, each.number): each.points[0] for each in advisories if each.points}
     lines = []
     for advisory in advisories:
@@ -66,12 +93,7 @@ def encode(advisories):
             lines.append(_encode_point(point, before))
             before = point
         lines[-1] += " ="
-
-    archive = "".join(line + "\n" for line in lines).encode()
-    _, rejections = decode(archive)
-    if rejections:
-        raise ValueError(f"{rejections[0].problem}: {lines[rejections[0].line - 1]}")
-    return archive
+    return lines
 
 
 def _encode_time(issued):
