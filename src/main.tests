@@ -98,6 +98,17 @@ test "every rejection and every flag gets its own warning" with scenarios {
   })
 }
 
+test "an advisory that was sent twice is still flagged" with scenarios {
+  repeat = "rejected: another advisory has the same storm and number\n"
+  with_archive(flagged_at(12).repeat(2), () => {
+    ran = run_command(
+      each("decode archive", "compare archive", "winds archive towns", "shifts archive towns")
+    )
+    expect ran.stderr == "cyclone: line 1: {repeat}cyclone: line 2: {repeat}{flag_at(12).repeat(2)}"
+    expect ran.exit_code == 1 and not ran.stdout.contains("202607")
+  })
+}
+
 test "a flag is still given when the towns can't be read" with scenarios {
   with_archive(flagged_at(0), () => {
     write_file("towns", "{coast}\"Nowhere,0,0\n")
