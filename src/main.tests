@@ -109,6 +109,56 @@ test "an advisory that was sent twice is still flagged" with scenarios {
   })
 }
 
+// Drawn advisories often follow, repeat or skip one another. Each has two points, and a group for
+// 34 and for 50 knots at each.
+table Group | digits: Str? {
+  omitted   | none
+  near      | "040"
+  far       | "060"
+  slashed   | "///"
+}
+
+type FewNumbers = Int where 1 <= it <= 4
+type Drawn { number: FewNumbers, points: [[Group; 2]; 2] }
+type FewDrawn = List<Drawn> where it.size <= 6
+
+fn Drawn.coded(self) -> Text {
+  var text = "CYCLONE 202607 00{@number} 2027010400"
+  for hour, groups in @points {
+    text.add(" 9000{hour} 13165 21792")
+    for wind, prefix in ["34", "54"] {
+      if groups[wind].digits is some(digits) { text.add(" {prefix}{digits}") }
+    }
+  }
+
+  "{text} =\n"
+}
+
+// Follows an omitted group back to where it was last given, as FORMAT.md says.
+fn meant(all: [Drawn], drawn: Drawn, hour: Int, wind: Int) -> Group {
+  if drawn.points[hour][wind] is not :omitted { return drawn.points[hour][wind] }
+  if hour > 0 { return meant(all, drawn, hour - 1, wind) }
+  [previous] = all.filter(other => other.number == drawn.number - 1) else return :slashed
+  meant(all, previous, 0, wind)
+}
+
+test "every readable advisory is flagged just where its winds are inverted" (all: FewDrawn)
+    with scenarios {
+  var expected = List<Text>()
+  for drawn in all {
+    for hour in 0..2 {
+      if meant(all, drawn, hour, 0) is :near and meant(all, drawn, hour, 1) is :far {
+        expected.push(flag_at(hour).trim().replace("advisory 001", "advisory 00{drawn.number}"))
+      }
+    }
+  }
+
+  with_archive(all.map(drawn => drawn.coded()).join(""), () => {
+    printed = run_command("decode archive").stderr.lines().map(line => copy line)
+    expect printed.filter(line => line.contains("flagged")).sorted() == expected.sorted()
+  })
+}
+
 test "a flag is still given when the towns can't be read" with scenarios {
   with_archive(flagged_at(0), () => {
     write_file("towns", "{coast}\"Nowhere,0,0\n")
