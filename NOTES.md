@@ -5,7 +5,7 @@
 - **Unchanged since when?** An omitted distance repeats the point before it in the same advisory. At hour 0 it repeats hour 0 of the storm's previous advisory, and not what that one forecast. With nothing to repeat, it's unknown.
 - **May an unknown distance ever be bounded?** For now, never. A town in that quarter is "unknown" however far away it is, even if it's beyond the known reach of a weaker wind. That's safe, but it lists distant towns.
 - **Which winds are "strong"?** 34 knots or more, unless `--knots` says 50 or 64.
-- **Is a repeated advisory number a correction?** Nothing says which copy is right, so every readable copy is reported and left out.
+- **Is a repeated advisory number a correction?** Nothing says which copy is right, so every readable copy is reported, checked for flags and left out.
 
 ## Rules that must always hold
 1. An unknown distance is never treated as calm weather.
@@ -23,7 +23,7 @@
 - A town's distance and quarter go by the great circle from the center, on a sphere. It's inside when it's nearer than the reach.
 - A town on the line between two quarters is in both, and one at the center is in all four. Inside wins over unknown, and unknown over outside.
 - A town inside a stronger wind is inside the weaker ones too, whatever their distances say. A stronger wind's unknown distance casts no doubt on a weaker one's known distance.
-- Flags compare known distances, restored ones included, in the same quarter of the same point. Equal reaches aren't flagged. A flagged advisory is still used.
+- Flags compare known distances, restored ones included, in the same quarter of the same point. Equal reaches aren't flagged. A flagged advisory is still used. A damaged one is only rejected, since none of its groups can be trusted.
 - A shift is measured from the storm's previous advisory that could be read, even across a gap in the numbers. Only the first arrival in a forecast counts.
 - One bad row in the towns stops the run. Towns are listed in the file's order, and two may share a name.
 - `compare` matches advisories by storm and number. If an advisory or a rejection that both readers have is repeated or out of order in one, a single last row says so, whatever else differs.

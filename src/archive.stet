@@ -2,8 +2,9 @@
 import ./advisory { Advisory, Distance, Point, Reach, Winds }
 import ./code { Rejection }
 
-// The advisories are sorted by storm and number, and the rejections by line.
-pub data Archive { advisories: List<Advisory>, rejections: List<Rejection> }
+// The advisories are sorted by storm and number, and the rejections by line. `copies` has the
+// advisories that were rejected as repeats. They're only there to be flagged.
+pub data Archive { advisories: List<Advisory>, rejections: List<Rejection>, copies: List<Advisory> }
 
 spec fn sorts_before(a: Advisory, b: Advisory) -> Bool {
   a.storm < b.storm or (a.storm == b.storm and a.number < b.number)
@@ -51,6 +52,12 @@ spec fn is_same_advisory(a: Advisory, b: Advisory) -> Bool {
   (a.storm, a.number) == (b.storm, b.number)
 }
 
+// The advisory is there to be checked for flags, whether it was kept or not.
+spec fn has_restored(coded: Advisory, advisories: [Advisory], copies: [Advisory]) -> Bool {
+  (any forecast in advisories { is_restored(forecast, coded, advisories) })
+    or any forecast in copies { is_restored(forecast, coded, advisories) }
+}
+
 spec fn is_accounted_for(line: Int, coded: Advisory, archive: Archive) -> Bool {
   archive.rejections.has(Rejection { line, problem: :repeated_advisory })
     or any forecast in archive.advisories { is_same_advisory(forecast, coded) }
@@ -61,6 +68,10 @@ pub fn decode(text: [u8]) -> Archive {
   claim result.advisories.size + result.rejections.size == code.messages(text).size
   claim every message in code.messages(text) {
     if message.read() returns coded { is_accounted_for(message.line(), coded, result) }
+  }
+
+  claim every message in code.messages(text) {
+    if message.read() returns coded { has_restored(coded, result.advisories, result.copies) }
   }
 
   // Each distance is one that the text gives for that storm, wind and quarter, or else unknown.
@@ -122,26 +133,32 @@ fn restored(readable: [(Int, Advisory)]) -> Archive {
     is_settled(readable, at, result.advisories, result.rejections)
   }
 
+  claim every each in readable { has_restored(each.1, result.advisories, result.copies) }
   claim is_in_order(result.advisories)
   claim every forecast in result.advisories {
     any each in readable { is_restored(forecast, each.1, result.advisories) }
   }
 
-  var advisories = List<Advisory>(), rejections = List<Rejection>()
+  var advisories = List<Advisory>(), rejections = List<Rejection>(), copies = List<Advisory>()
   for at, (line, coded) in readable {
-    invariant every forecast in advisories {
-      every later in at..readable.size { sorts_before(forecast, readable[later].1) }
+    invariant every kept in advisories {
+      every later in at..readable.size { sorts_before(kept, readable[later].1) }
     }
 
+    invariant every each in readable[..at] { has_restored(each.1, advisories, copies) }
+
+    forecast = Advisory { ..coded, points: restored_points(coded, advisories.last()) }
+    prove is_restored(forecast, coded, advisories)
     if (at > 0 and is_copy(coded, readable[at - 1].1))
         or (at + 1 < readable.size and is_copy(coded, readable[at + 1].1)) {
       rejections.push(Rejection { line, problem: :repeated_advisory })
+      copies.push(forecast)
     } else {
-      advisories.push(Advisory { ..coded, points: restored_points(coded, advisories.last()) })
+      advisories.push(forecast)
     }
   }
 
-  Archive { advisories, rejections }
+  Archive { advisories, rejections, copies }
 }
 
 fn is_copy(a: Advisory, b: Advisory) -> Bool { a.storm == b.storm and a.number == b.number }
@@ -154,7 +171,7 @@ spec fn is_filled_in(winds: Winds, coded: Winds, before: Winds) -> Bool {
   }
 }
 
-// `previous` is whichever advisory sorts just before this one, already restored.
+// `previous` is whichever kept advisory sorts just before this one, already restored.
 fn restored_points(coded: Advisory, previous: read Advisory?) -> List<Point> {
   // Hour 0 is filled in from the same storm's preceding advisory, or else stays unknown. Each later
   // point is filled in from the one before it.

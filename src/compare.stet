@@ -1,11 +1,11 @@
 // Compares what the two readers made of an archive, field by field.
 import ./advisory { Advisory, Point, Quarter, Strength }
-import ./archive { Archive }
 import ./code { Rejection }
+import ./old_reader { Answer }
 
 pub data Difference { place: Text, field: Text, stet: Text, python: Text }
 
-pub fn differences(stet: Archive, python: Archive) -> List<Difference> {
+pub fn differences(stet: Answer, python: Answer) -> List<Difference> {
   // The readers are never said to agree when they don't.
   claim if result.is_empty() { stet == python }
 
@@ -42,7 +42,7 @@ fn only_in(these: [Rejection], others: [Rejection]) -> List<Rejection> {
   these.filter(each => not known.has(each))
 }
 
-fn titles(decoded: Archive) -> List<Text> { decoded.advisories.map(each => each.title()) }
+fn titles(decoded: Answer) -> List<Text> { decoded.advisories.map(each => each.title()) }
 
 // Returns whether the entries that both lists have come equally often, and in the same order.
 fn lines_up<T: Key + Copy>(these: [T], others: [T]) -> Bool {

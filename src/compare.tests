@@ -1,11 +1,12 @@
+import ./helpers { stet_answer }
+
 const sample: [u8] = embed "../sample/season.txt"
 
 // Returns what's reported when Python's answer is the right one with this change.
-fn reported(change: fn(edit Archive)) -> List<Text> {
-  var python = archive.decode(sample)
+fn reported(change: fn(edit Answer)) -> List<Text> {
+  var python = stet_answer(sample)
   change(edit python)
-  differences(archive.decode(sample), python)
-    .map(each => "{each.field}: {each.stet}, {each.python}")
+  differences(stet_answer(sample), python).map(each => "{each.field}: {each.stet}, {each.python}")
 }
 
 fn reported_in_point(change: fn(edit Point)) -> List<Text> {
@@ -33,7 +34,7 @@ test "what only one reader has is reported" {
     == ["advisory: read, absent", "advisory: absent, read"]
   expect reported((edit python) => python.rejections.push(Rejection { line: 1, problem: :no_end }))
     == ["rejection: absent, no_end"]
-  expect differences(archive.decode("x"), archive.decode(""))
+  expect differences(stet_answer("x"), stet_answer(""))
     == [Difference { place: "line 1", field: "rejection", stet: "no_start", python: "absent" }]
   expect reported((edit python) => python.advisories.reverse())
     == ["entries: in order, repeated or reordered"]
@@ -46,7 +47,7 @@ test "one difference doesn't hide a repeated or reordered entry" {
   }) == ["lat: 15.9S, 0.0N", "entries: in order, repeated or reordered"]
 
   // Both rejections on line 1 are alike, and Python has only one of them.
-  expect differences(archive.decode("x = x =\nx"), archive.decode("x ="))
+  expect differences(stet_answer("x = x =\nx"), stet_answer("x ="))
       .map(each => "{each.place}: {each.field}")
     == ["line 2: rejection", "archive: entries"]
 }

@@ -1,5 +1,8 @@
 import ./advisory { Advisory, Distance, Reach, Winds }
 import ./archive
+import ./old_reader { Answer }
+
+pub fn stet_answer(text: [u8]) -> Answer { Answer.of(archive.decode(text)) }
 
 // Returns an advisory with these points, whose hour 0 is the epoch.
 pub fn forecast_of(points: Str) -> Advisory {

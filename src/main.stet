@@ -9,7 +9,7 @@ import ./code { Rejection }
 import ./compare
 import ./exposure
 import ./flags { Inversion }
-import ./old_reader { OldReader }
+import ./old_reader { Answer, OldReader }
 import ./tables
 import ./towns { Town }
 
@@ -77,16 +77,18 @@ fn flag_warnings(forecast: Advisory) -> List<Text> {
 
 fn warnings(decoded: Archive) -> List<Text> {
   claim every rejection in decoded.rejections { result.has(rejection_warning(rejection)) }
-  claim every forecast in decoded.advisories {
+  claim every forecast in decoded.advisories + decoded.copies {
     every point in forecast.points { warns_of(result, forecast, point) }
   }
 
   claim result.is_empty()
-    == (decoded.rejections.is_empty() and not decoded.advisories.any(flags.is_flagged))
+    == (decoded.rejections.is_empty()
+      and not (decoded.advisories + decoded.copies).any(flags.is_flagged))
 
   var lines = decoded.rejections.map(rejection_warning)
-  for done, forecast in decoded.advisories {
-    invariant every earlier in decoded.advisories[..done] {
+  readable = decoded.advisories + decoded.copies
+  for done, forecast in readable {
+    invariant every earlier in readable[..done] {
       every point in earlier.points { warns_of(lines, earlier, point) }
     }
 
@@ -135,7 +137,9 @@ fn run(command: Command) -> Report {
 
   claim if succeeds and result.is_clean and command is :compare(_) {
     any archive.decode(text) returned ours {
-      any OldReader.decode(same_text) returned theirs { same_text == text and theirs == ours }
+      any OldReader.decode(same_text) returned theirs {
+        same_text == text and theirs == Answer.of(ours)
+      }
     }
   }
 
@@ -153,7 +157,7 @@ fn run(command: Command) -> Report {
   table = match command {
     :decode(_) => tables.decoded(decoded.advisories)
     :compare(_) => {
-      differences = compare.differences(decoded, OldReader.decode(text))
+      differences = compare.differences(Answer.of(decoded), OldReader.decode(text))
       if not differences.is_empty() { is_clean = false }
       tables.compared(decoded.advisories.size, differences)
     }

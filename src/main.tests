@@ -179,9 +179,9 @@ test "compare calls the Python reader" with scenarios {
 type SlashesAsCalm {}
 
 SlashesAsCalm is OldReader {
-  fn decode(self, text: [u8]) -> Archive fails glue.LibraryError {
+  fn decode(self, text: [u8]) -> Answer fails glue.LibraryError {
     if text.is_empty() { fail glue.LibraryError { message: "IndexError" } }
-    archive.decode(text.replace("///", "000"))
+    Answer.of(archive.decode(text.replace("///", "000")))
   }
 
   fn encode(self, _advisories: [Advisory]) -> List<u8> { panic("no command encodes") }

@@ -1,14 +1,14 @@
 """The Python side of old_reader.stet, which converts between advisory_code's types and Stet's."""
 
 import advisory_code
-from stet import Advisory, Archive, Distance, Point, Problem, Reach, Rejection
+from stet import Advisory, Answer, Distance, Point, Problem, Reach, Rejection
 
 SLOTS = [(knots, quarter) for knots in advisory_code.KNOTS for quarter in advisory_code.QUARTERS]
 
 
 def decode(text):
     advisories, rejections = advisory_code.decode(text)
-    return Archive(
+    return Answer(
         [
             Advisory(each.storm, each.number, each.issued, [to_stet(point) for point in each.points])
             for each in advisories
