@@ -119,6 +119,27 @@ fn Command.archive(self) -> Path {
 
 fn read_towns(file: cli.File) -> List<Town> { towns.decode(io.read_text(file.path())) }
 
+spec fn is_whole_coast(coast: [Town]) -> Bool {
+  any io.read_text(_, _) returned text {
+    any towns.decode(same_text) returned listed {
+      same_text == text and identical(listed[..], coast)
+    }
+  }
+}
+
+spec fn is_table_for(command: Command, advisories: [Advisory], table: Text) -> Bool {
+  match command {
+    :decode(_) => tables.decoded(advisories) returned table
+    :compare(_) => tables.compared returned table
+    :winds(_, _, _) => any tables.winds(given, coast, _) returned made {
+      given == advisories and is_whole_coast(coast) and made == table
+    }
+    :shifts(_, _, _) => any tables.shifts(given, coast, _) returned made {
+      given == advisories and is_whole_coast(coast) and made == table
+    }
+  }
+}
+
 fn run(command: Command) -> Report {
   // The warnings are printed, even if the command then fails.
   claim after archive.decode(_) returned decoded {
@@ -140,6 +161,14 @@ fn run(command: Command) -> Report {
       any OldReader.decode(same_text) returned theirs {
         same_text == text and theirs == Answer.of(ours)
       }
+    }
+  }
+
+  // The table is the one that was asked for, of all the advisories and towns that the files hold.
+  claim before archive.decode(text) { io.read returned text }
+  claim if succeeds {
+    any archive.decode(_) returned decoded {
+      is_table_for(command, decoded.advisories, result.table)
     }
   }
 
@@ -171,12 +200,18 @@ fn run(command: Command) -> Report {
 }
 
 fn main() -> u8 {
+  claim cli.read<Command> called
   claim after cli.read<Command>(_, _, _, _, _) returned asked { run(asked) called }
 
   // It only exits with 0 after a clean report, all of which was printed.
   claim if run failed { result == 2 }
   claim if result == 0 {
     every run(_) returned report { report.is_clean and io.printed() == report.table.bytes }
+  }
+
+  // A report that needs review is printed whole too, unless the exit code says that it wasn't.
+  claim if result != 2 {
+    every run(_) returned report { io.printed() == report.table.bytes }
   }
 
   command = cli.read<Command>("cyclone") catch e { return cli.report(e) }

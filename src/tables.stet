@@ -48,6 +48,7 @@ pub fn compared(count: Int, differences: [Difference]) -> Text {
 }
 
 pub fn winds(advisories: [Advisory], coast: [Town], strength: Strength) -> Text {
+  claim unicode.format_table returned result
   claim before unicode.format_table(rows, _) {
     every storm in advisories.chunks_by(forecast => forecast.storm) {
       every town in coast { has_all(rows, wind_rows(storm, town, strength)) }
@@ -102,6 +103,7 @@ fn spell_row(forecast: Advisory, town: Town, spell: Spell) -> List<Text> {
 }
 
 pub fn shifts(advisories: [Advisory], coast: [Town], strength: Strength) -> Text {
+  claim unicode.format_table returned result
   claim before unicode.format_table(rows, _) {
     every storm in advisories.chunks_by(forecast => forecast.storm) {
       every town in coast { has_all(rows, shift_rows(storm, town, strength)) }
