@@ -1,6 +1,6 @@
 // Decodes a whole archive, and restores the distances that its advisories omit.
 import ./advisory { Advisory, Distance, Point, Reach, Winds }
-import ./code { Rejection }
+import ./code { Message, Rejection }
 
 // The advisories are sorted by storm and number, and the rejections by line. `copies` has the
 // advisories that were rejected as repeats. They're only there to be flagged.
@@ -63,6 +63,25 @@ spec fn is_accounted_for(line: Int, coded: Advisory, archive: Archive) -> Bool {
     or any forecast in archive.advisories { is_same_advisory(forecast, coded) }
 }
 
+// How many of the messages can be read as this advisory's storm and number.
+spec fn times_sent(messages: [Message], coded: Advisory) -> Int {
+  messages.count(message => message.read() returns other and is_same_advisory(other, coded))
+}
+
+spec fn times_read(readable: [(Int, Advisory)], coded: Advisory) -> Int {
+  readable.count(each => is_same_advisory(each.1, coded))
+}
+
+proof fn counts_both(readable: [(Int, Advisory)], coded: Advisory) {
+  claim every at, each in readable {
+    every before in 0..at {
+      if is_same_advisory(each.1, coded) and is_same_advisory(readable[before].1, coded) {
+        times_read(readable, coded) >= 2
+      }
+    }
+  }
+}
+
 pub fn decode(text: [u8]) -> Archive {
   // No advisory is left out in silence.
   claim result.advisories.size + result.rejections.size == code.messages(text).size
@@ -72,6 +91,13 @@ pub fn decode(text: [u8]) -> Archive {
 
   claim every message in code.messages(text) {
     if message.read() returns coded { has_restored(coded, result.advisories, result.copies) }
+  }
+
+  // Nor is a sound one rejected.
+  claim every message in code.messages(text) {
+    if message.read() returns coded and times_sent(code.messages(text), coded) == 1 {
+      any forecast in result.advisories { is_same_advisory(forecast, coded) }
+    }
   }
 
   // Each distance is one that the text gives for that storm, wind and quarter, or else unknown.
@@ -94,11 +120,24 @@ pub fn decode(text: [u8]) -> Archive {
       if source.read() returns coded { readable.has((source.line(), coded)) }
     }
 
+    invariant every coded: Advisory {
+      times_read(readable, coded) == times_sent(messages[..done], coded)
+    }
+
     readable.push((message.line(), message.read())) catch rejection { rejections.push(rejection) }
   }
 
   readable.sort_by(((_, coded)) => (coded.storm, coded.number))
+  prove every coded: Advisory { times_read(readable, coded) == times_sent(messages, coded) }
   var archive = restored(readable)
+  prove every each in readable {
+    if times_read(readable, each.1) == 1 {
+      any forecast in archive.advisories { is_same_advisory(forecast, each.1) }
+    }
+  } by {
+    counts_both(readable, each.1)
+  }
+
   archive.rejections = rejections + archive.rejections
   archive.rejections.sort_by(rejection => rejection.line)
   archive

@@ -48,6 +48,7 @@ pub fn predicted(forecast: Advisory, town: Town, strength: Strength) -> Arrival 
   claim if result is :already { spells[0].exposure is :inside }
   claim if result is :at(time) { exposure.says(spells, time, :inside) }
   claim if result is :unknown(earliest, _) { exposure.says(spells, earliest, :unknown) }
+  claim if result is :unknown(_, some(latest)) { exposure.says(spells, latest, :inside) }
 
   of(exposure.spells(forecast, town, strength))
 }
@@ -74,6 +75,21 @@ fn of(spells: [Spell]) -> Arrival {
       spells[at].exposure is :unknown
         and spells[at].first == earliest
         and every before in 0..at { spells[before].exposure is :outside }
+    }
+  }
+
+  // Its latest time is when the town is first known to be inside, if it ever is.
+  claim if result is :unknown(_, latest) {
+    every spell in spells {
+      if spell.exposure is :inside { latest is not none }
+    }
+  }
+
+  claim if result is :unknown(_, some(latest)) {
+    any at, spell in spells {
+      spell.exposure is :inside
+        and spell.first == latest
+        and every before in 0..at { spells[before].exposure is not :inside }
     }
   }
 

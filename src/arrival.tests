@@ -14,6 +14,7 @@ expect of_hours([:outside]) == :clear
 expect of_hours([:inside, :outside, :inside]) == :already
 expect of_hours([:outside, :inside, :unknown, :inside]) == :at(hour(1))
 expect of_hours([:outside, :unknown, :outside, :inside]) == :unknown(hour(1), hour(3))
+expect of_hours([:unknown, :inside, :outside, :inside]) == :unknown(hour(0), hour(1))
 expect of_hours([:unknown, :outside]) == :unknown(hour(0), none)
 
 fn shifted(earlier: Arrival, later: Arrival) -> Shift { shift(earlier, later, hour(6), hour(30)) }
