@@ -1,11 +1,14 @@
 # Notes
 
 ## Open questions
+- **Does less than a minute in an unknown quarter count?** For now it doesn't, which is an exception to rule 1. A town is looked at on each whole minute, so one that the center passes almost directly over can spend some seconds in an unknown quarter, or inside the winds, and be listed as clear. With `90000 13010 21790 31000 32000 33000 34/// 90006 17010 21790`, a town at 0.0025, -179.9995 does so for 22 seconds. The alternative is to call a whole minute unknown if any of it may be, which would lengthen unknown spells and turn some arrival times into unknown ones.
 - **Which code does the center really use?** SPEC.md gives no layout and no sample, so FORMAT.md defines one.
 - **Unchanged since when?** An omitted distance repeats the point before it in the same advisory. At hour 0 it repeats hour 0 of the storm's previous advisory, and not what that one forecast. With nothing to repeat, it's unknown.
 - **May an unknown distance ever be bounded?** For now, never. A town in that quarter is "unknown" however far away it is, even if it's beyond the known reach of a weaker wind. That's safe, but it lists distant towns.
 - **Which winds are "strong"?** 34 knots or more, unless `--knots` says 50 or 64.
 - **Is a repeated advisory number a correction?** Nothing says which copy is right, so every readable copy is reported, checked for flags and left out.
+- **May an advisory be dated before the one that it follows?** For now, advisories go by their numbers alone. So a mistyped date gives a huge shift, or says "ended" of winds that are still to come, with no warning. It could be warned of, or rejected.
+- **May a cell in the towns span lines?** For now it may, as CSV allows. So two stray quotes, such as ditto marks in a spare column, join the rows between them into one, and the later towns of those are left out with no warning. Refusing such cells would also refuse a note of several lines.
 
 ## Rules that must always hold
 1. An unknown distance is never treated as calm weather.
@@ -19,7 +22,6 @@
 - Between two points, the latitude, the longitude and each reach change at an even pace. Nothing is forecast past the last point.
 - Two points exactly 180 degrees of longitude apart are joined eastward.
 - A distance that's unknown at a point is unknown all the way to the points on either side, though not at them.
-- A town is looked at on each whole minute, so a graze between two minutes isn't seen.
 - A town's distance and quarter go by the great circle from the center, on a sphere. It's inside when it's nearer than the reach.
 - A town on the line between two quarters is in both, and one at the center is in all four. Inside wins over unknown, and unknown over outside.
 - A town inside a stronger wind is inside the weaker ones too, whatever their distances say. A stronger wind's unknown distance casts no doubt on a weaker one's known distance.
