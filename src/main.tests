@@ -345,6 +345,93 @@ test "shifts works out the winds that --knots asks for" with scenarios {
   })
 }
 
+const moala_and_apia = "name,latitude,longitude\nMoala,-18.6,179.4\nApia,-13.83,-171.76\n"
+const gales = "31060 32060 33060 34060 51000 52000 53000 54000 61000 62000 63000 64000"
+
+const wrong_year = """
+  CYCLONE 202607 001 2027010400 90000 13140 21794 {gales} 90024 13180 21794 =
+  CYCLONE 202607 002 2027010406 90000 13148 21794 90024 13188 21794 =
+  CYCLONE 202607 003 2026010412 90000 13157 21794 90024 13197 21794 =
+  CYCLONE 202607 004 2027010418 90000 13165 21794 90024 13205 21794 =
+  CYCLONE 202607 005 2027010500 90000 13173 21794 90024 13213 21794 =
+  """
+
+const wrong_year_warning = "cyclone: storm 202607 advisory 003: misdated: 2026-01-04 12:00 is before advisory 002's 2027-01-04 06:00\n"
+
+test "a mistyped date doesn't pass as a shift" with scenarios {
+  stdout = """
+    storm   town   adv  shift       arrival of 34 kt (UTC)
+    202607  Moala  001  first       2027-01-04 21:37
+    202607  Moala  002  misdated    2027-01-04 22:49
+    202607  Moala  003  misdated    2026-01-04 23:25
+    202607  Moala  004  misdated    2027-01-05 00:37
+    202607  Moala  005  1h12 later  2027-01-05 01:49
+
+    """
+
+  with_archive(wrong_year, () => {
+    write_file("towns", moala_and_apia)
+    expect run_command("shifts archive towns")
+      == CommandResult { exit_code: 1, stdout, stderr: wrong_year_warning }
+  })
+}
+
+test "the other commands warn of a misdated advisory, and still use it" with scenarios {
+  (command, printed) = each(
+    ("decode archive", "202607  003  2026-01-04 12:00     0  15.7S  179.4E   *60"),
+    ("compare archive", "The readers agree on every field of 5 advisories.\n"),
+    ("winds archive towns", "202607  Moala  003  inside  2026-01-04 23:25"),
+  )
+
+  with_archive(wrong_year, () => {
+    write_file("towns", moala_and_apia)
+    ran = run_command(command)
+    expect ran.stdout.contains(printed) and not ran.stdout.contains("misdated")
+    expect (ran.exit_code, ran.stderr) == (1, wrong_year_warning)
+  })
+}
+
+test "winds that are still to come haven't ended, even across a gap" with scenarios {
+  text = """
+    CYCLONE 202607 001 2027010412 90000 13180 21794 {gales} 90024 13220 21794 =
+    CYCLONE 202607 003 2027010400 90000 13100 21794 {gales} 90024 13140 21794 =
+    """
+
+  stdout = """
+    storm   town   adv  shift     arrival of 34 kt (UTC)
+    202607  Moala  001  first     already inside
+    202607  Moala  003  misdated  none
+
+    """
+
+  stderr = "cyclone: storm 202607 advisory 003: misdated: 2027-01-04 00:00 is before advisory 001's 2027-01-04 12:00\n"
+  with_archive(text, () => {
+    write_file("towns", moala_and_apia)
+    expect run_command("shifts archive towns") == CommandResult { exit_code: 1, stdout, stderr }
+  })
+}
+
+test "equal times are in order, and so is another storm's earlier one" with scenarios {
+  text = """
+    CYCLONE 202607 001 2027010400 90000 13150 21794 {gales} 90024 13190 21794 =
+    CYCLONE 202607 002 2027010400 90000 13153 21794 90024 13193 21794 =
+    CYCLONE 202608 001 2027010200 90000 13150 21794 {gales} 90024 13190 21794 =
+    """
+
+  stdout = """
+    storm   town   adv  shift         arrival of 34 kt (UTC)
+    202607  Moala  001  first         2027-01-04 15:37
+    202607  Moala  002  1h48 earlier  2027-01-04 13:49
+    202608  Moala  001  first         2027-01-02 15:37
+
+    """
+
+  with_archive(text, () => {
+    write_file("towns", moala_and_apia)
+    expect run_command("shifts archive towns") == CommandResult { stdout }
+  })
+}
+
 test "an empty archive gives just a heading" with scenarios {
   with_archive("", () => {
     ran = run_command(each("decode archive", "winds archive towns", "shifts archive towns"))
