@@ -7,6 +7,7 @@ import ./advisory { Advisory, Point, Strength }
 import ./archive { Archive }
 import ./code { Rejection }
 import ./compare
+import ./dates
 import ./exposure
 import ./flags { Inversion }
 import ./old_reader { Answer, OldReader }
@@ -153,6 +154,13 @@ fn run(command: Command) -> Report {
   claim if succeeds and result.is_clean {
     every archive.decode(_) returned decoded {
       decoded.rejections.is_empty() and not decoded.advisories.any(flags.is_flagged)
+    }
+  }
+
+  // Nor is it clean if a storm's dates run backward.
+  claim if succeeds and result.is_clean {
+    every archive.decode(_) returned decoded {
+      every at in 1..decoded.advisories.size { not dates.runs_backward(decoded.advisories, at) }
     }
   }
 

@@ -432,6 +432,76 @@ test "equal times are in order, and so is another storm's earlier one" with scen
   })
 }
 
+// What a drawn advisory has in store for the town on the line, or why it isn't kept.
+table Outlook | copies: Int | points: Str {
+  coming      | 1           | "90000 11000 21750 31100 32100 33000 34000 90020 17000 21750"
+  overhead    | 1           | "90000 11000 21800 31100 32100 33100 34100"
+  calm        | 1           | "90000 11000 21750 31000 32000 33000 34000"
+  slashed     | 1           | "90000 11000 21750 31/// 32000 33000 34000"
+  damaged     | 1           | "90000 11000"
+  repeated    | 2           | "90000 11000 21800 31100 32100 33100 34100"
+  missing     | 0           | ""
+}
+
+type FewHours = Int where 0 <= it <= 3
+type Dated { number: Int, hour: FewHours, outlook: Outlook }
+
+// Returns the warnings for one storm's kept advisories, and whether each of its rows is misdated.
+fn due_for_dates(storm: Int, kept: [Dated]) -> (Text, List<(Text, Bool)>) {
+  var stderr = "", in_doubt = Set<Int>(), rows = List<(Text, Bool)>()
+  for at, now in kept {
+    if kept.get(at - 1) is some(was) and now.hour < was.hour {
+      in_doubt.extend([was.number, now.number])
+      stderr.add(
+        "cyclone: storm {storm} advisory 00{now.number}: misdated: 2027-01-01 0{now.hour}:00"
+      )
+      stderr.add(" is before advisory 00{was.number}'s 2027-01-01 0{was.hour}:00\n")
+    }
+  }
+
+  for at, now in kept {
+    ends = kept[..at + 1].last_items(2)
+    if ends.any(end => end.outlook is not :calm) {
+      rows.push(
+        ("{storm}  Line  00{now.number}", at > 0 and ends.any(end => in_doubt.has(end.number)))
+      )
+    }
+  }
+
+  (stderr, rows)
+}
+
+test "dates that run backward are warned of, and mask just the shifts that they touch" (
+  storms: [[(FewHours, Outlook); 8]; 2],
+) with scenarios {
+  var messages = List<Text>(), stderr = "", rows = List<(Text, Bool)>()
+  for index, drawn in storms {
+    storm = 202601 + index
+    var kept = List<Dated>()
+    for at, (hour, outlook) in drawn {
+      number = at + 1
+      messages.push(
+        "CYCLONE {storm} 00{number} 202701010{hour} {outlook.points} =\n".repeat(outlook.copies)
+      )
+      if outlook is :coming | :overhead | :calm | :slashed {
+        kept.push(Dated { number, hour, outlook })
+      }
+    }
+
+    (due_warnings, due_rows) = due_for_dates(storm, kept)
+    stderr += due_warnings
+    rows += due_rows
+  }
+
+  with_archive(messages.reversed().join(""), () => {
+    write_file("towns", on_the_line)
+    ran = run_command("shifts archive towns")
+    expect ran.stderr.lines().filter(line => not line.contains("rejected")) == stderr.lines()
+    expect ran.stdout.lines()[1..].map(row => (copy row[..17], row.contains("misdated"))) == rows
+    expect ran.exit_code == if ran.stderr.is_empty() { 0 } else { 1 }
+  })
+}
+
 test "an empty archive gives just a heading" with scenarios {
   with_archive("", () => {
     ran = run_command(each("decode archive", "winds archive towns", "shifts archive towns"))

@@ -4,6 +4,7 @@ import unicode { Align }
 import ./advisory { Advisory, Quarter, Strength }
 import ./arrival { Arrival, Shift }
 import ./compare { Difference }
+import ./dates
 import ./exposure { Spell }
 import ./flags
 import ./towns { Town }
@@ -123,6 +124,13 @@ pub fn shifts(advisories: [Advisory], coast: [Town], strength: Strength) -> Text
 // What the shift column should say for one of a storm's advisories, if it should have a row.
 spec fn due_shift(storm: [Advisory], at: Int, town: Town, strength: Strength) -> Text? {
   require 0 <= at < storm.size
+
+  // Where the dates run backward, nobody is given a shift to or from either of the two advisories.
+  claim every second in 1..storm.size {
+    if dates.runs_backward(storm, second) and at > 0 and second - 1 <= at <= second + 1 {
+      result is none or result == "misdated"
+    }
+  }
 
   now = arrival.predicted(storm[at], town, strength)
   if at == 0 {
