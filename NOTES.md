@@ -7,7 +7,6 @@
 - **May an unknown distance ever be bounded?** For now, never. A town in that quarter is "unknown" however far away it is, even if it's beyond the known reach of a weaker wind. That's safe, but it lists distant towns.
 - **Which winds are "strong"?** 34 knots or more, unless `--knots` says 50 or 64.
 - **Is a repeated advisory number a correction?** Nothing says which copy is right, so every readable copy is reported, checked for flags and left out.
-- **May an advisory be dated before the one that it follows?** For now, advisories go by their numbers alone. So a mistyped date gives a huge shift, or says "ended" of winds that are still to come, with no warning. It could be warned of, or rejected.
 - **May a cell in the towns span lines?** For now it may, as CSV allows. So two stray quotes, such as ditto marks in a spare column, join the rows between them into one, and the later towns of those are left out with no warning. Refusing such cells would also refuse a note of several lines.
 
 ## Rules that must always hold
@@ -17,6 +16,7 @@
 4. A restored distance is one that the center gave for that storm, wind and quarter. Nothing is carried across a missing advisory.
 5. A shift is only given as a number when both arrival times are known.
 6. No advisory is left out in silence, and no disagreement with the Python reader is hidden.
+7. An advisory dated before its storm's previous one is always warned of, and no shift is ever worked out to or from either of the two.
 
 ## Other rules
 - Between two points, the latitude, the longitude and each reach change at an even pace. Nothing is forecast past the last point.
@@ -27,5 +27,6 @@
 - A town inside a stronger wind is inside the weaker ones too, whatever their distances say. A stronger wind's unknown distance casts no doubt on a weaker one's known distance.
 - Flags compare known distances, restored ones included, in the same quarter of the same point. Equal reaches aren't flagged. A flagged advisory is still used. A damaged one is only rejected, since none of its groups can be trusted.
 - A shift is measured from the storm's previous advisory that could be read, even across a gap in the numbers. Only the first arrival in a forecast counts.
+- Dates are compared between a storm's kept advisories, by number, even across a gap. Equal times are in order, and rejected advisories play no part. An advisory in doubt is still kept, restored from and flagged, and has the same rows and arrivals.
 - One bad row in the towns stops the run. Towns are listed in the file's order, and two may share a name.
 - `compare` matches advisories by storm and number. If an advisory or a rejection that both readers have is repeated or out of order in one, a single last row says so, whatever else differs.

@@ -112,6 +112,7 @@ pub type Shift =
   | ended
   | still_clear
   | unknown
+  | misdated  // The date of one of the two forecasts is in doubt.
 
 // The later forecast runs from `start` through `end`.
 pub fn shift(earlier: Arrival, later: Arrival, start: Moment, end: Moment) -> Shift {
@@ -130,6 +131,9 @@ pub fn shift(earlier: Arrival, later: Arrival, start: Moment, end: Moment) -> Sh
   claim (result is :ended) == (earlier is :already and later is :clear)
   claim (result is :still_clear) == (earlier is :clear and later is :clear)
 
+  // Sound dates are never blamed.
+  claim result is not :misdated
+
   match (earlier, later) {
     (:unknown(_, _), _) | (_, :unknown(_, _)) => :unknown
     (:at(was), :at(now)) => :moved(now - was)
@@ -140,4 +144,9 @@ pub fn shift(earlier: Arrival, later: Arrival, start: Moment, end: Moment) -> Sh
     (:already, :clear) => :ended
     (:clear, :clear) => :still_clear
   }
+}
+
+// Stands in for `shift` when either forecast's date is in doubt.
+pub fn shift_in_doubt(earlier: Arrival, later: Arrival) -> Shift {
+  if earlier is :clear and later is :clear { :still_clear } else { :misdated }
 }

@@ -76,17 +76,42 @@ fn flag_warnings(forecast: Advisory) -> List<Text> {
   lines
 }
 
+fn date_warning(forecast: Advisory, previous: Advisory) -> Text {
+  other = "advisory {previous.number.zero_pad(3)}'s {tables.time_cell(previous.issued)}"
+  "cyclone: {forecast.title()}: misdated: {tables.time_cell(forecast.issued)} is before {other}"
+}
+
+spec fn warns_of_dates(lines: [Text], kept: [Advisory]) -> Bool {
+  every at in 1..kept.size {
+    if dates.runs_backward(kept, at) { lines.has(date_warning(kept[at], kept[at - 1])) }
+  }
+}
+
+fn date_warnings(kept: [Advisory]) -> List<Text> {
+  claim warns_of_dates(result, kept)
+  claim result.is_empty() == dates.are_in_order(kept)
+
+  var lines = List<Text>()
+  for at, forecast in kept {
+    if dates.is_misdated(kept, at) { lines.push(date_warning(forecast, kept[at - 1])) }
+  }
+
+  lines
+}
+
 fn warnings(decoded: Archive) -> List<Text> {
   claim every rejection in decoded.rejections { result.has(rejection_warning(rejection)) }
   claim every forecast in decoded.advisories + decoded.copies {
     every point in forecast.points { warns_of(result, forecast, point) }
   }
 
+  claim warns_of_dates(result, decoded.advisories)
   claim result.is_empty()
     == (decoded.rejections.is_empty()
+      and dates.are_in_order(decoded.advisories)
       and not (decoded.advisories + decoded.copies).any(flags.is_flagged))
 
-  var lines = decoded.rejections.map(rejection_warning)
+  var lines = decoded.rejections.map(rejection_warning) + date_warnings(decoded.advisories)
   readable = decoded.advisories + decoded.copies
   for done, forecast in readable {
     invariant every earlier in readable[..done] {
@@ -159,9 +184,7 @@ fn run(command: Command) -> Report {
 
   // Nor is it clean if a storm's dates run backward.
   claim if succeeds and result.is_clean {
-    every archive.decode(_) returned decoded {
-      every at in 1..decoded.advisories.size { not dates.runs_backward(decoded.advisories, at) }
-    }
+    every archive.decode(_) returned decoded { dates.are_in_order(decoded.advisories) }
   }
 
   claim if succeeds and result.is_clean and command is :compare(_) {

@@ -111,6 +111,15 @@ pub fn shifts(advisories: [Advisory], coast: [Town], strength: Strength) -> Text
     }
   }
 
+  // There are no other rows below the heading.
+  claim before unicode.format_table(rows, _) {
+    every at in 1..rows.size {
+      any storm in advisories.chunks_by(forecast => forecast.storm) {
+        any town in coast { shift_rows(storm, town, strength).has(rows[at]) }
+      }
+    }
+  }
+
   var rows: List<List<Text>> = [
     ["storm", "town", "adv", "shift", "arrival of {strength.knots} kt (UTC)"],
   ]
@@ -137,14 +146,12 @@ spec fn due_shift(storm: [Advisory], at: Int, town: Town, strength: Strength) ->
     return if now is :clear { none } else { "first" }
   }
 
-  shift_cell(
-    arrival.shift(
-      arrival.predicted(storm[at - 1], town, strength),
-      now,
-      storm[at].issued,
-      storm[at].end(),
-    )
-  )
+  was = arrival.predicted(storm[at - 1], town, strength)
+  if any near in at - 1..at + 2 { dates.runs_backward(storm, near) } {
+    return if was is :clear and now is :clear { none } else { "misdated" }
+  }
+
+  shift_cell(arrival.shift(was, now, storm[at].issued, storm[at].end()))
 }
 
 // Lists how one town's arrival moved over a storm's advisories.
@@ -168,7 +175,26 @@ fn shift_rows(storm: [Advisory], town: Town, strength: Strength) -> List<List<Te
   var rows = List<List<Text>>()
   if arrivals[0] is not :clear { rows.push(shift_row(storm[0], town, "first", arrivals[0])) }
   for at in 1..storm.size {
-    shift = arrival.shift(arrivals[at - 1], arrivals[at], storm[at].issued, storm[at].end())
+    invariant every past, forecast in storm[..at] {
+      if due_shift(storm, past, town, strength) is some(cell) {
+        rows.has(shift_row(forecast, town, cell, arrivals[past]))
+      }
+    }
+
+    invariant every row in rows {
+      any past, forecast in storm {
+        due_shift(storm, past, town, strength) is some(cell)
+          and row == shift_row(forecast, town, cell, arrivals[past])
+      }
+    }
+
+    shift = if dates.is_in_doubt(storm, at - 1) or dates.is_in_doubt(storm, at) {
+      arrival.shift_in_doubt(arrivals[at - 1], arrivals[at])
+    } else {
+      arrival.shift(arrivals[at - 1], arrivals[at], storm[at].issued, storm[at].end())
+    }
+
+    prove shift_cell(shift) == due_shift(storm, at, town, strength)
     if shift_cell(shift) is some(cell) { rows.push(shift_row(storm[at], town, cell, arrivals[at])) }
   }
 
@@ -213,6 +239,7 @@ fn shift_cell(shift: Shift) -> Text? {
     :ongoing => "ongoing"
     :ended => "ended"
     :unknown => "unknown"
+    :misdated => "misdated"
     :still_clear => none
   }
 }
@@ -233,7 +260,7 @@ fn number_cell(forecast: Advisory) -> Text {
   "{forecast.number.zero_pad(3)}{if flags.is_flagged(forecast) { "!" } else { "" }}"
 }
 
-fn time_cell(moment: Moment) -> Text {
+pub fn time_cell(moment: Moment) -> Text {
   clock = time.time_of_day(moment)
   "{time.date(moment)} {clock.hour.zero_pad(2)}:{clock.minute.zero_pad(2)}"
 }
