@@ -524,6 +524,40 @@ test "a bad town or strength stops the run" with scenarios {
   })
 }
 
+const past_labasa = "CYCLONE 202607 001 2027010400 90000 13150 21794 {gales} 90024 13190 21794 =\n"
+
+test "ditto marks in the towns stop the run" with scenarios {
+  dittos = """
+    name,latitude,longitude,country
+    Suva,-18.14,178.44,Fiji
+    Nadi,-17.80,177.42,"
+    Labasa,-16.43,179.38,"
+
+    """
+
+  stderr = "cyclone: in the towns: a cell can't span lines, but a quote isn't closed, on line 3\n"
+  with_archive(past_labasa, () => {
+    write_file("towns", dittos)
+    expect run_command(each("winds archive towns", "shifts archive towns"))
+      == CommandResult { exit_code: 2, stderr }
+  })
+}
+
+test "a quoted cell on one line may have commas and quotes" with scenarios {
+  quoted =
+    "name,latitude,longitude,note\r\n\"Moala, Lau\",-18.6,179.4,\"the \"\"old\"\" jetty\"\r\n"
+  stdout = """
+    storm   town        adv  shift  arrival of 34 kt (UTC)
+    202607  Moala, Lau  001  first  2027-01-04 15:37
+
+    """
+
+  with_archive(past_labasa, () => {
+    write_file("towns", quoted)
+    expect run_command("shifts archive towns") == CommandResult { stdout }
+  })
+}
+
 test "a missing file or command stops the run" with scenarios {
   with_archive("", () => {
     expect run_command("decode x")
