@@ -1,4 +1,5 @@
 // These tests run the real main on a simulated machine.
+import arrays
 import server/scenarios { CommandResult, run_command, write_file }
 import ./advisory { Advisory }
 
@@ -555,6 +556,68 @@ test "a quoted cell on one line may have commas and quotes" with scenarios {
   with_archive(past_labasa, () => {
     write_file("towns", quoted)
     expect run_command("shifts archive towns") == CommandResult { stdout }
+  })
+}
+
+// What a spare column of the towns may hold.
+table SoundCell | text: Str {
+  empty         | ""
+  plain         | "Fiji"
+  quoted_empty  | `""`
+  quoted_comma  | `"Lau, Fiji"`
+  quoted_ditto  | `""""`
+}
+
+table SpanningCell   | text: Str {
+  ditto              | `"`
+  open_after_doubled | `"the ""old""`
+  line_feed          | "\"old\njetty\""
+  carriage_return    | "\"old\rjetty\""
+  both               | "\"old\r\n\r\njetty\""
+}
+
+// A line has a spare cell at each end, and may come after a blank one.
+type TownLine { spares: [SoundCell; 2], follows_blank: Bool, ends_in_crlf: Bool }
+type SpareIndex = Int where 0 <= it < 12
+type Spans = List<(SpareIndex, SpanningCell)> where it.size <= 3
+
+test "each line of the towns is one town, or the first cell to span lines stops the run" (
+  lines: [TownLine; 6],
+  spans: Spans,
+  has_mark: Bool,
+) with scenarios {
+  spanning = Map.of_pairs(spans)
+  var text = if has_mark { "\u{feff}" } else { "" }, first_span: Int? = none
+  for at, line in lines {
+    end = if line.ends_in_crlf { "\r\n" } else { "\n" }
+    if line.follows_blank { text.add(end) }
+
+    var spares = if at == 0 {
+      ["left", "right"]
+    } else {
+      arrays.map(line.spares, cell => cell.text)
+    }
+
+    for side in 0..2 {
+      cell = spanning.get(2 * at + side) else continue
+      spares[side] = cell.text
+      if first_span is none { first_span = text.count("\n") + 1 }
+    }
+
+    middle = if at == 0 { "name,latitude,longitude" } else { "T{at},-15,179.4" }
+    text.add("{spares[0]},{middle},{spares[1]}{end}")
+  }
+
+  with_archive(past_labasa, () => {
+    write_file("towns", text)
+    ran = run_command("winds archive towns")
+    if first_span is some(line) {
+      expect (ran.exit_code, ran.stdout) == (2, "")
+      expect ran.stderr.contains("span lines") and ran.stderr.ends_with(" line {line}\n")
+    } else {
+      expect (ran.exit_code, ran.stderr) == (0, "")
+      expect ran.stdout.lines()[1..].map(row => row[8..10]) == ["T1", "T2", "T3", "T4", "T5"]
+    }
   })
 }
 

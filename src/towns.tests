@@ -10,6 +10,11 @@ test "a town has to have a name and be on the globe" {
   expect decode("name,latitude,longitude\n{row}\n") fails csv.RecordError { line: 2, .. }
 }
 
+test "an empty line is blank, and so is a spreadsheet's row of empty cells" {
+  expect decode("name,latitude,longitude\nA,0,0\n\n,,\r\n\r\nB,0,0").map(town => town.name)
+    == ["A", "B"]
+}
+
 fn offset(latitude: DegreesNorth, longitude: DegreesEast, center: (Int, Int)) -> Offset {
   Town { name: "A", latitude, longitude }.offset_from(Center {
     latitude: center.0 * track.degree,
