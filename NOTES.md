@@ -1,13 +1,13 @@
 # Notes
 
 ## Open questions
+- **Is a row of empty cells in the towns blank?** For now a line such as `,,`, with an empty cell for each column, counts as blank under rule 8 and is skipped. That's how a spreadsheet saves a blank row, and it can't hide a town. A line of spaces is a bad row.
 - **Does less than a minute in an unknown quarter count?** For now it doesn't, which is an exception to rule 1. A town is looked at on each whole minute, so one that the center passes almost directly over can spend some seconds in an unknown quarter, or inside the winds, and be listed as clear. With `90000 13010 21790 31000 32000 33000 34/// 90006 17010 21790`, a town at 0.0025, -179.9995 does so for 22 seconds. The alternative is to call a whole minute unknown if any of it may be, which would lengthen unknown spells and turn some arrival times into unknown ones.
 - **Which code does the center really use?** SPEC.md gives no layout and no sample, so FORMAT.md defines one.
 - **Unchanged since when?** An omitted distance repeats the point before it in the same advisory. At hour 0 it repeats hour 0 of the storm's previous advisory, and not what that one forecast. With nothing to repeat, it's unknown.
 - **May an unknown distance ever be bounded?** For now, never. A town in that quarter is "unknown" however far away it is, even if it's beyond the known reach of a weaker wind. That's safe, but it lists distant towns.
 - **Which winds are "strong"?** 34 knots or more, unless `--knots` says 50 or 64.
 - **Is a repeated advisory number a correction?** Nothing says which copy is right, so every readable copy is reported, checked for flags and left out.
-- **May a cell in the towns span lines?** For now it may, as CSV allows. So two stray quotes, such as ditto marks in a spare column, join the rows between them into one, and the later towns of those are left out with no warning. Refusing such cells would also refuse a note of several lines.
 
 ## Rules that must always hold
 1. An unknown distance is never treated as calm weather.
@@ -17,6 +17,7 @@
 5. A shift is only given as a number when both arrival times are known.
 6. No advisory is left out in silence, and no disagreement with the Python reader is hidden.
 7. An advisory dated before its storm's previous one is always warned of, and no shift is ever worked out to or from either of the two.
+8. Every line of the towns after the heading, unless it's blank, is one town, or else the run stops.
 
 ## Other rules
 - Between two points, the latitude, the longitude and each reach change at an even pace. Nothing is forecast past the last point.
@@ -29,4 +30,5 @@
 - A shift is measured from the storm's previous advisory that could be read, even across a gap in the numbers. Only the first arrival in a forecast counts.
 - Dates are compared between a storm's kept advisories, by number, even across a gap. Equal times are in order, and rejected advisories play no part. An advisory in doubt is still kept, restored from and flagged, and has the same rows and arrivals.
 - One bad row in the towns stops the run. Towns are listed in the file's order, and two may share a name.
+- A cell in the towns spans lines if its quote is still open at the end of its line, or at a lone carriage return. The first one is reported ahead of any other bad row, unless a misplaced quote or carriage return comes before it.
 - `compare` matches advisories by storm and number. If an advisory or a rejection that both readers have is repeated or out of order in one, a single last row says so, whatever else differs.

@@ -251,6 +251,10 @@ fn main() -> u8 {
       io.Error(reason) => io.report(cannot_run, "cyclone: {reason}")
       csv.ParseError(reason) => io.report(cannot_run, "cyclone: in the towns: {reason}")
       csv.RecordError(reason) => io.report(cannot_run, "cyclone: in the towns: {reason}")
+      towns.OpenCell(cell) => io.report(
+        cannot_run,
+        "cyclone: in the towns: a cell can't span lines, but a quote isn't closed, on line {cell.line}",
+      )
       glue.LibraryError(reason) =>
         io.report(cannot_run, "cyclone: the Python reader failed: {reason}")
     }

@@ -581,13 +581,21 @@ type TownLine { spares: [SoundCell; 2], follows_blank: Bool, ends_in_crlf: Bool 
 type SpareIndex = Int where 0 <= it < 12
 type Spans = List<(SpareIndex, SpanningCell)> where it.size <= 3
 
+type QuoteFault = spans_lines | one_cell | text_after_quote
+
+// An open left cell doesn't span lines after all, if a quote in the right one closes it.
+fn quote_fault(left: Str, right: Str) -> QuoteFault {
+  is_closed = left.count(`"`) % 2 == 1 and right.replace(`""`, "").starts_with(`"`)
+  if not is_closed { :spans_lines } else if right == `"` { :one_cell } else { :text_after_quote }
+}
+
 test "each line of the towns is one town, or the first cell to span lines stops the run" (
   lines: [TownLine; 6],
   spans: Spans,
   has_mark: Bool,
 ) with scenarios {
   spanning = Map.of_pairs(spans)
-  var text = if has_mark { "\u{feff}" } else { "" }, first_span: Int? = none
+  var text = if has_mark { "\u{feff}" } else { "" }, faults = List<(QuoteFault, Int)>()
   for at, line in lines {
     end = if line.ends_in_crlf { "\r\n" } else { "\n" }
     if line.follows_blank { text.add(end) }
@@ -599,9 +607,11 @@ test "each line of the towns is one town, or the first cell to span lines stops 
     }
 
     for side in 0..2 {
-      cell = spanning.get(2 * at + side) else continue
-      spares[side] = cell.text
-      if first_span is none { first_span = text.count("\n") + 1 }
+      if spanning.get(2 * at + side) is some(cell) { spares[side] = cell.text }
+    }
+
+    if spanning.has(2 * at) or spanning.has(2 * at + 1) {
+      faults.push((quote_fault(spares[0], spares[1]), text.count("\n") + 1))
     }
 
     middle = if at == 0 { "name,latitude,longitude" } else { "T{at},-15,179.4" }
@@ -611,9 +621,14 @@ test "each line of the towns is one town, or the first cell to span lines stops 
   with_archive(past_labasa, () => {
     write_file("towns", text)
     ran = run_command("winds archive towns")
-    if first_span is some(line) {
+
+    // The first fault is reported, unless a cell spans lines while the text is still CSV.
+    still_csv = faults[..faults.find_where(found => found.0 is :text_after_quote) else faults.size]
+    reported = still_csv.first_where(found => found.0 is :spans_lines) else faults.first()
+    if reported is some((fault, line)) {
       expect (ran.exit_code, ran.stdout) == (2, "")
-      expect ran.stderr.contains("span lines") and ran.stderr.ends_with(" line {line}\n")
+      expect ran.stderr.contains("span lines") == (fault is :spans_lines)
+      expect ["\n", "\"", " "].any(next => ran.stderr.contains("on line {line}{next}"))
     } else {
       expect (ran.exit_code, ran.stderr) == (0, "")
       expect ran.stdout.lines()[1..].map(row => row[8..10]) == ["T1", "T2", "T3", "T4", "T5"]

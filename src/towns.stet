@@ -10,8 +10,27 @@ pub data Town { name: Name, latitude: DegreesNorth, longitude: DegreesEast }
 
 Town is csv.Csv
 
+pub data OpenCell { line: Int }
+
 pub fn decode(text: Str) -> List<Town> {
+  if first_open_cell(text) is some(cell) { fail cell }
   csv.decode<Town>(text, ',', csv.RecordOptions { trim_cells: true })
+}
+
+// CSV lets a quoted cell run on past the end of its line, where it would swallow the next towns.
+// This only looks as far as the text is CSV, since `csv.decode` reports where it stops being so.
+fn first_open_cell(text: Str) -> OpenCell? {
+  for at, line in text.lines() {
+    // A lone carriage return breaks a line inside quotes, and isn't CSV outside them.
+    (row, after_return) = line.cut('\r')
+    _ = csv.rows(row, ',') catch e {
+      return if e.kind is :unclosed_quote { OpenCell { line: at + 1 } } else { none }
+    }
+
+    if after_return is not none { return none }
+  }
+
+  none
 }
 
 const earth_radius = 3440.065  // In nautical miles, as every length here is.

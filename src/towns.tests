@@ -15,6 +15,13 @@ test "an empty line is blank, and so is a spreadsheet's row of empty cells" {
     == ["A", "B"]
 }
 
+test "a line that isn't CSV stops the reading before any ditto marks below it" {
+  note = each(`5" pipe`, `"old" jetty`, "x\rB,0,0,x", "x\r\r")
+  expect decode(
+    "name,latitude,longitude,note\nA,0,0,{note}\nC,0,0,\"\nD,0,0,\"\n"
+  ) fails csv.ParseError { line: 2, .. }
+}
+
 fn offset(latitude: DegreesNorth, longitude: DegreesEast, center: (Int, Int)) -> Offset {
   Town { name: "A", latitude, longitude }.offset_from(Center {
     latitude: center.0 * track.degree,
