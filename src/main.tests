@@ -176,6 +176,24 @@ test "compare calls the Python reader" with scenarios {
   })
 }
 
+test "both readers give a rejection's line, whatever the lines end in" with scenarios {
+  text = """
+    CYCLONE 202607 001 2027010400
+    90000 13150 21794 31060 =
+    CYCLONE 202607 002 2027010406
+    90000 1316 21794 =
+
+    """
+
+  with_archive(text.replace("\n", each("\n", "\r\n", "\r\r\n", "\r")), () => {
+    expect run_command("compare archive") == CommandResult {
+      exit_code: 1,
+      stdout: "The readers agree on every field of 1 advisory.\n",
+      stderr: "cyclone: line 4: rejected: expected a latitude, as 1Gaaa\n",
+    }
+  })
+}
+
 // An older reader with the bug that matters most.
 type SlashesAsCalm {}
 
