@@ -79,6 +79,28 @@ test "the readers agree on repeated, missing and damaged advisories" (
   expect stet_answer(text) == OldReader.decode(text)
 }
 
+table Piece       | text: Str {
+  line_feed       | "\n"
+  carriage_return | "\r"
+  space           | " "
+  stray           | "="
+}
+
+test "both readers count lines by any mix of line ends" (pieces: List<Piece>) {
+  var text = "", lines = List<Int>()
+  for piece in pieces {
+    text.add(piece.text)
+    if piece is :stray {
+      var ends = copy text
+      while ends.contains("\r\n") { ends = ends.replace("\r\n", "\n") }
+      lines.push(1 + ends.count("\n") + ends.count("\r"))
+    }
+  }
+
+  expect stet_answer(text).rejections.map(rejection => rejection.line) == lines
+  expect OldReader.decode(text).rejections.map(rejection => rejection.line) == lines
+}
+
 const sample: [u8] = embed "../sample/season.txt"
 
 test "the readers agree on an archive with any bytes changed or removed" (
