@@ -1,6 +1,6 @@
 # The advisory code
 
-An archive is a text file of advisories, in any order. Groups are separated by spaces, tabs or line ends, and a byte-order mark at the start is ignored.
+An archive is a text file of advisories, in any order. Groups are separated by spaces, tabs or line ends, and a byte-order mark at the start is ignored. A line feed and any carriage returns just before it make one line end, and every other carriage return ends a line too.
 
     CYCLONE 202607 012 2027010406
     90000 13165 21792 31120 32150 33/// 34080 51040 52050 53030 54000

@@ -66,7 +66,7 @@ def encode(advisories):
     archive = "".join(line + "\n" for line in lines).encode()
     written, rejections = decode(archive)
     if rejections:
-        raise ValueError(f"{rejections[0].problem}: {lines[rejections[0].line - 1]}")
+        raise ValueError(f"{rejections[0].problem}: {_lines(archive.decode())[rejections[0].line - 1]}")
 
     contents = {(each.storm, each.number): _contents(each) for each in written}
     for advisory in advisories:
@@ -135,12 +135,17 @@ def decode(archive):
     return [kept[key] for key in sorted(kept)], sorted(rejections, key=lambda each: each.line)
 
 
+def _lines(text):
+    """Splits at each line feed, with any carriage returns just before it, and at every other carriage return."""
+    return [line for piece in text.split("\n") for line in piece.rstrip("\r").split("\r")]
+
+
 def _messages(archive):
     """Yields each advisory, or run of stray text, as a list of (line number, group)."""
     text = archive.removeprefix(b"\xef\xbb\xbf").decode("latin-1")
     message = []
-    for number, line in enumerate(text.split("\n"), 1):
-        for group in re.findall(r"=|[^= \t\r]+", line):
+    for number, line in enumerate(_lines(text), 1):
+        for group in re.findall(r"=|[^= \t]+", line):
             if message and (group == "CYCLONE" or message[-1][1] == "="):
                 yield message
                 message = []

@@ -29,19 +29,25 @@ pub type Message { groups: List<Group> } where groups.size > 0
 
 pub fn Message.line(self) -> Int { @groups[0].line }
 
-const blank = ascii_set(" \t\r")
+const blank = ascii_set(" \t\r\n")
 const group_end = ascii_set(" \t\r\n=")
 
 pub fn messages(archive: [u8]) -> List<Message> {
   var found = List<Message>(), groups = List<Group>(), line = 1
+  var pending_returns = 0  // Each ends a line, unless a line feed comes right after them.
   var rest = archive.strip_prefix("\u{feff}") else archive
   while rest.first() is some(byte) {
     size = if group_end.has(byte) { 1 } else { rest.find_in(group_end) else rest.size }
     text = rest[..size]
     rest = rest[size..]
-    if byte == '\n' {
-      line += 1
-    } else if not blank.has(byte) {
+    if byte == '\r' {
+      pending_returns += 1
+    } else {
+      line += if byte == '\n' { 1 } else { pending_returns }
+      pending_returns = 0
+    }
+
+    if not blank.has(byte) {
       if groups.last() is some(last) and (text == "CYCLONE" or last.text == "=") {
         found.push(Message { groups: replace(edit groups, []) })
       }

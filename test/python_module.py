@@ -125,6 +125,7 @@ class AdvisoryCode(unittest.TestCase):
             (ISSUED, [point(6, 10)]),
             (ISSUED, [point(0, 1000)]),
             (ISSUED, [point(0, -1)]),
+            (ISSUED, [point(0, "120\rx")]),
             (ISSUED, [point(0, 10, 1801)]),
             (ISSUED.replace(minute=30), [point(0, 10)]),
             (ISSUED.replace(tzinfo=None), [point(0, 10)]),
