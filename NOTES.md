@@ -2,15 +2,9 @@
 
 ## Open questions
 - **Is a row of empty cells in the towns blank?** For now a line such as `,,`, with an empty cell for each column, counts as blank under rule 8 and is skipped. That's how a spreadsheet saves a blank row, and it can't hide a town. A line of spaces is a bad row.
-- **Does less than a minute in an unknown quarter count?** For now it doesn't, which is an exception to rule 1. A town is looked at on each whole minute, so one that the center passes almost directly over can spend some seconds in an unknown quarter, or inside the winds, and be listed as clear. With `90000 13010 21790 31000 32000 33000 34/// 90006 17010 21790`, a town at 0.0025, -179.9995 does so for 22 seconds. The alternative is to call a whole minute unknown if any of it may be, which would lengthen unknown spells and turn some arrival times into unknown ones.
-- **Which code does the center really use?** SPEC.md gives no layout and no sample, so FORMAT.md defines one.
-- **Unchanged since when?** An omitted distance repeats the point before it in the same advisory. At hour 0 it repeats hour 0 of the storm's previous advisory, and not what that one forecast. With nothing to repeat, it's unknown.
-- **May an unknown distance ever be bounded?** For now, never. A town in that quarter is "unknown" however far away it is, even if it's beyond the known reach of a weaker wind. That's safe, but it lists distant towns.
-- **Which winds are "strong"?** 34 knots or more, unless `--knots` says 50 or 64.
-- **Is a repeated advisory number a correction?** Nothing says which copy is right, so every readable copy is reported, checked for flags and left out.
 
 ## Rules that must always hold
-1. An unknown distance is never treated as calm weather.
+1. An unknown distance is never treated as calm weather. This speaks of whole minutes, which is when a town is looked at.
 2. An advisory whose stronger winds reach farther than its weaker winds is always flagged.
 3. A track that crosses the date line always takes the short way around.
 4. A restored distance is one that the center gave for that storm, wind and quarter. Nothing is carried across a missing advisory.
@@ -20,6 +14,8 @@
 8. Every line of the towns after the heading, unless it's blank, is one town, or else the run stops.
 
 ## Other rules
+- FORMAT.md is the center's code. It says what an omitted distance repeats, and that every readable copy of a repeated number is rejected.
+- An unknown distance is never bounded. A town in that quarter is "unknown" however far away it is, even if it's beyond the known reach of a weaker wind.
 - Between two points, the latitude, the longitude and each reach change at an even pace. Nothing is forecast past the last point.
 - Two points exactly 180 degrees of longitude apart are joined eastward.
 - A distance that's unknown at a point is unknown all the way to the points on either side, though not at them.
