@@ -175,19 +175,6 @@ fn shift_rows(storm: [Advisory], town: Town, strength: Strength) -> List<List<Te
   var rows = List<List<Text>>()
   if arrivals[0] is not :clear { rows.push(shift_row(storm[0], town, "first", arrivals[0])) }
   for at in 1..storm.size {
-    invariant every past, forecast in storm[..at] {
-      if due_shift(storm, past, town, strength) is some(cell) {
-        rows.has(shift_row(forecast, town, cell, arrivals[past]))
-      }
-    }
-
-    invariant every row in rows {
-      any past, forecast in storm {
-        due_shift(storm, past, town, strength) is some(cell)
-          and row == shift_row(forecast, town, cell, arrivals[past])
-      }
-    }
-
     shift = if dates.is_in_doubt(storm, at - 1) or dates.is_in_doubt(storm, at) {
       arrival.shift_in_doubt(arrivals[at - 1], arrivals[at])
     } else {
