@@ -1,5 +1,4 @@
 // These tests run the real main on a simulated machine.
-import arrays
 import server/scenarios { CommandResult, run_command, write_file }
 import ./advisory { Advisory }
 
@@ -621,7 +620,7 @@ test "each line of the towns is one town, or the first cell to span lines stops 
     var spares = if at == 0 {
       ["left", "right"]
     } else {
-      arrays.map(line.spares, cell => cell.text)
+      [line.spares[0].text, line.spares[1].text]
     }
 
     for side in 0..2 {
