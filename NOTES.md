@@ -1,7 +1,7 @@
 # Notes
 
 ## Open questions
-- **Is a row of empty cells in the towns blank?** For now a line such as `,,`, with an empty cell for each column, counts as blank under rule 8 and is skipped. That's how a spreadsheet saves a blank row, and it can't hide a town. A line of spaces is a bad row.
+None.
 
 ## Rules that must always hold
 1. An unknown distance is never treated as calm weather. This speaks of whole minutes, which is when a town is looked at.
@@ -12,6 +12,9 @@
 6. No advisory is left out in silence, and no disagreement with the Python reader is hidden.
 7. An advisory dated before its storm's previous one is always warned of, and no shift is ever worked out to or from either of the two.
 8. Every line of the towns after the heading, unless it's blank, is one town, or else the run stops.
+9. What happened is never made up. An error, a lead or a false alarm is only given when every minute that it rests on is known.
+10. When the record has a town inside during a forecast that predicted `none`, that's always a miss.
+11. The summary counts every row of `verify`'s table exactly once for its town, and once for `all towns`.
 
 ## Other rules
 - FORMAT.md is the center's code. It says what an omitted distance repeats, and that every readable copy of a repeated number is rejected.
@@ -26,5 +29,13 @@
 - A shift is measured from the storm's previous advisory that could be read, even across a gap in the numbers. Only the first arrival in a forecast counts.
 - Dates are compared between a storm's kept advisories, by number, even across a gap. Equal times are in order, and rejected advisories play no part. An advisory in doubt is still kept, restored from and flagged, and has the same rows and arrivals.
 - One bad row in the towns stops the run. Towns are listed in the file's order, and two may share a name.
+- A row of empty cells in the towns, such as `,,`, is blank. A line of spaces is a bad row.
 - A cell in the towns spans lines if its quote is still open at the end of its line, or at a lone carriage return. The first one is reported ahead of any other bad row, unless a misplaced quote or carriage return comes before it.
 - `compare` matches advisories by storm and number. If an advisory or a rejection that both readers have is repeated or out of order in one, a single last row says so, whatever else differs.
+- A storm's record is the hour-0 points of its kept advisories, restored distances included, from the first one's time through the last's. A storm with any misdated advisory has no record.
+- Between neighbors whose numbers differ by one and that are at most 24 hours apart, the record moves as a forecast does. Between any others, every minute is unknown for every town, though not the minutes of the two advisories.
+- Where advisories share a time, the record runs up to the first one's point, and the last one's holds from that minute. So an earlier one's lead can be `0h00`.
+- An actual arrival is the first minute, from the advisory's own time on, when the record has the town inside, even after the forecast's end. It's unknown if an unknown minute comes first, and `none` if the record has neither.
+- In `verify`, the first of these that fits decides. A town that's inside at the advisory's own hour 0 has no row. A storm with no record is `misdated`. A prediction of `none` is `missed` if the record has the town inside from the forecast's start through its end, else `unknown` if it has an unknown minute there, and else has no row. If either arrival is unknown, so is the verdict. Two times give an error. A predicted time with no actual one is a `false alarm` up to the record's last minute, and `not covered` after it.
+- A lead is given whenever the actual arrival is a time, even if the prediction is unknown.
+- The summary's mean error is over rows, whether early or late, and is rounded to the nearest minute with halves up. Towns that share a name each have their own row.
