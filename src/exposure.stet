@@ -132,7 +132,7 @@ pub fn spells(forecast: Advisory, town: Town, strength: Strength) -> List<Spell>
 }
 
 // Adds the minutes of a leg that begins at `start`. Without `inline`, a season takes 7% longer.
-inline fn add_leg(
+pub inline fn add_leg(
   edit found: List<Spell>,
   start: Moment,
   leg: Leg,
@@ -170,7 +170,7 @@ inline fn add_leg(
 }
 
 // Lengthens the last spell instead, if its exposure is the same.
-fn add_spell(edit found: List<Spell>, spell: Spell) {
+pub fn add_spell(edit found: List<Spell>, spell: Spell) {
   spec began = (old found).first()?.first else spell.first
   proved require spell.first <= spell.last < spell.last + 1m, is_timeline(found, began, spell.first)
   claim is_timeline(found, began, spell.last + 1m), still_says(found, old found)
