@@ -45,7 +45,7 @@ pub fn spells(storm: [Advisory], town: Town, strength: Strength) -> List<Spell> 
 
 // The two kinds of spell are kept apart, so that a binary search finds the next of each. A scan
 // would cross much of the record for every advisory.
-pub type Record { inside: List<Spell>, unknown: List<Spell>, pub readonly last: Moment }
+pub type Record { inside: List<Spell>, unknown: List<Spell> }
 
 // A storm with a misdated advisory has no record.
 pub fn of(storm: [Advisory], town: Town, strength: Strength) -> Record? {
@@ -59,7 +59,6 @@ pub fn of(storm: [Advisory], town: Town, strength: Strength) -> Record? {
   Record {
     inside: all.filter(spell => spell.exposure is :inside),
     unknown: all.filter(spell => spell.exposure is :unknown),
-    last: storm[storm.size - 1].issued,
   }
 }
 
