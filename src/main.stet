@@ -11,6 +11,7 @@ import ./dates
 import ./exposure
 import ./flags { Inversion }
 import ./old_reader { Answer, OldReader }
+import ./record
 import ./tables
 import ./towns { Town }
 
@@ -24,6 +25,8 @@ type Command =
   | winds(archive: cli.File, towns: cli.File, Threshold)
   // list how each town's predicted arrival moved between advisories
   | shifts(archive: cli.File, towns: cli.File, Threshold)
+  // judge each town's predicted arrival against what happened
+  | verify(archive: cli.File, towns: cli.File, Threshold)
 
 type Knots = Int where it is 34 | 50 | 64, "must be 34, 50 or 64"
 
@@ -139,7 +142,11 @@ fn warn(decoded: Archive) -> Int {
 
 fn Command.archive(self) -> Path {
   match self {
-    :decode(file) | :compare(file) | :winds(file, _, _) | :shifts(file, _, _) => file.path()
+    :decode(file)
+      | :compare(file)
+      | :winds(file, _, _)
+      | :shifts(file, _, _)
+      | :verify(file, _, _) => file.path()
   }
 }
 
@@ -161,6 +168,9 @@ spec fn is_table_for(command: Command, advisories: [Advisory], table: Text) -> B
       given == advisories and is_whole_coast(coast) and made == table
     }
     :shifts(_, _, _) => any tables.shifts(given, coast, _) returned made {
+      given == advisories and is_whole_coast(coast) and made == table
+    }
+    :verify(_, _, _) => any tables.verdicts(given, coast, _) returned made {
       given == advisories and is_whole_coast(coast) and made == table
     }
   }
@@ -205,8 +215,12 @@ fn run(command: Command) -> Report {
 
   // Only the winds that --knots asks for are worked out.
   claim before exposure.spells(_, _, strength) {
-    command is :winds(_, _, threshold) | :shifts(_, _, threshold)
+    command is :winds(_, _, threshold) | :shifts(_, _, threshold) | :verify(_, _, threshold)
       and strength.knots == threshold.knots
+  }
+
+  claim before record.spells(_, _, strength) {
+    command is :verify(_, _, threshold) and strength.knots == threshold.knots
   }
 
   text = io.read(command.archive())
@@ -225,6 +239,8 @@ fn run(command: Command) -> Report {
       tables.winds(decoded.advisories, read_towns(file), threshold.strength())
     :shifts(_, file, threshold) =>
       tables.shifts(decoded.advisories, read_towns(file), threshold.strength())
+    :verify(_, file, threshold) =>
+      tables.verdicts(decoded.advisories, read_towns(file), threshold.strength())
   }
 
   Report { table, is_clean }

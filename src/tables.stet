@@ -8,6 +8,7 @@ import ./dates
 import ./exposure { Spell }
 import ./flags
 import ./towns { Town }
+import ./verdict { Finding, Verdict }
 
 pub fn decoded(advisories: [Advisory]) -> Text {
   var heading: List<Text> = ["storm", "adv", "time (UTC)", "hour", "lat", "lon"]
@@ -215,9 +216,8 @@ fn shift_cell(shift: Shift) -> Text? {
 
   match shift {
     :moved(by) => {
-      minutes = by.seconds().abs() / 60
-      if minutes == 0 { return "unchanged" }
-      "{minutes / 60}h{(minutes % 60).zero_pad(2)} {if by < 0s { "earlier" } else { "later" }}"
+      if by.abs() < 1m { return "unchanged" }
+      "{span_cell(by.abs())} {if by < 0s { "earlier" } else { "later" }}"
     }
     :new => "new"
     :dropped => "dropped"
@@ -236,6 +236,68 @@ expect shift_cell(:moved(25h + 5m)) == "25h05 later"
 
 expect arrival_cell(:unknown(Moment.epoch(), Moment.epoch() + 90m))
   == "unknown: 1970-01-01 00:00 to 1970-01-01 01:30"
+
+pub fn verdicts(advisories: [Advisory], coast: [Town], strength: Strength) -> Text {
+  var rows: List<List<Text>> = [
+    [
+      "storm",
+      "town",
+      "adv",
+      "verdict",
+      "lead",
+      "predicted {strength.knots} kt (UTC)",
+      "actual (UTC)",
+    ],
+  ]
+  for storm in advisories.chunks_by(forecast => forecast.storm) {
+    for town in coast { rows.append(verdict_rows(storm, town, strength)) }
+  }
+
+  unicode.format_table(rows, [])
+}
+
+fn verdict_rows(storm: [Advisory], town: Town, strength: Strength) -> List<List<Text>> {
+  require storm.size > 0
+
+  var rows = List<List<Text>>()
+  for at, each in verdict.findings(storm, town, strength) {
+    if each is some(found) { rows.push(verdict_row(storm[at], town, found)) }
+  }
+
+  rows
+}
+
+fn verdict_row(forecast: Advisory, town: Town, found: Finding) -> List<Text> {
+  town_cells(forecast, town) + [
+    verdict_cell(found.verdict),
+    lead_cell(forecast, found.actual),
+    arrival_cell(found.predicted),
+    if found.actual is some(actual) { arrival_cell(actual) } else { "unknown" },
+  ]
+}
+
+fn verdict_cell(judged: Verdict) -> Text {
+  match judged {
+    :error(by) => {
+      if by == 0s { return "exact" }
+      "{span_cell(by.abs())} too {if by < 0s { "early" } else { "late" }}"
+    }
+    :missed => "missed"
+    :false_alarm => "false alarm"
+    :not_covered => "not covered"
+    :unknown => "unknown"
+    :misdated => "misdated"
+  }
+}
+
+fn lead_cell(forecast: Advisory, actual: Arrival?) -> Text {
+  if actual is some(:at(time)) { span_cell(time - forecast.issued) } else { "-" }
+}
+
+fn span_cell(span: Duration) -> Text {
+  minutes = span / 1m
+  "{minutes / 60}h{(minutes % 60).zero_pad(2)}"
+}
 
 fn town_cells(forecast: Advisory, town: Town) -> List<Text> {
   [forecast.storm.zero_pad(6), town.name, number_cell(forecast)]
