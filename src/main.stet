@@ -26,7 +26,7 @@ type Command =
   // list how each town's predicted arrival moved between advisories
   | shifts(archive: cli.File, towns: cli.File, Threshold)
   // judge each town's predicted arrival against what happened
-  | verify(archive: cli.File, towns: cli.File, Threshold)
+  | verify(archive: cli.File, towns: cli.File, Threshold, Layout)
 
 type Knots = Int where it is 34 | 50 | 64, "must be 34, 50 or 64"
 
@@ -34,8 +34,13 @@ data Threshold {
   knots: Knots = 34,  // the weakest wind that counts: 34, 50 or 64
 }
 
+data Layout {
+  summary: Bool,  // sum up the verdicts for each town instead
+}
+
 Command is cli.Cli
 Threshold is cli.Cli
+Layout is cli.Cli
 
 fn Threshold.strength(self) -> Strength {
   Strength.all.first_where(each => each.knots == @knots)
@@ -146,7 +151,7 @@ fn Command.archive(self) -> Path {
       | :compare(file)
       | :winds(file, _, _)
       | :shifts(file, _, _)
-      | :verify(file, _, _) => file.path()
+      | :verify(file, _, _, _) => file.path()
   }
 }
 
@@ -170,7 +175,12 @@ spec fn is_table_for(command: Command, advisories: [Advisory], table: Text) -> B
     :shifts(_, _, _) => any tables.shifts(given, coast, _) returned made {
       given == advisories and is_whole_coast(coast) and made == table
     }
-    :verify(_, _, _) => any tables.verdicts(given, coast, _) returned made {
+    :verify(_, _, _, layout) if layout.summary => any tables.summary(
+      given, coast, _,
+    ) returned made {
+      given == advisories and is_whole_coast(coast) and made == table
+    }
+    :verify(_, _, _, _) => any tables.verdicts(given, coast, _) returned made {
       given == advisories and is_whole_coast(coast) and made == table
     }
   }
@@ -215,12 +225,12 @@ fn run(command: Command) -> Report {
 
   // Only the winds that --knots asks for are worked out.
   claim before exposure.spells(_, _, strength) {
-    command is :winds(_, _, threshold) | :shifts(_, _, threshold) | :verify(_, _, threshold)
+    command is :winds(_, _, threshold) | :shifts(_, _, threshold) | :verify(_, _, threshold, _)
       and strength.knots == threshold.knots
   }
 
   claim before record.spells(_, _, strength) {
-    command is :verify(_, _, threshold) and strength.knots == threshold.knots
+    command is :verify(_, _, threshold, _) and strength.knots == threshold.knots
   }
 
   text = io.read(command.archive())
@@ -239,7 +249,9 @@ fn run(command: Command) -> Report {
       tables.winds(decoded.advisories, read_towns(file), threshold.strength())
     :shifts(_, file, threshold) =>
       tables.shifts(decoded.advisories, read_towns(file), threshold.strength())
-    :verify(_, file, threshold) =>
+    :verify(_, file, threshold, layout) if layout.summary =>
+      tables.summary(decoded.advisories, read_towns(file), threshold.strength())
+    :verify(_, file, threshold, _) =>
       tables.verdicts(decoded.advisories, read_towns(file), threshold.strength())
   }
 

@@ -732,6 +732,55 @@ test "a forecast can be wrong at once, if a later advisory shares its time" with
   check_verify(text, "Line,0,180\n", "", CommandResult { stdout })
 }
 
+test "the summary has a row for every town, and one for all" with scenarios {
+  stdout = """
+    town        timed  mean error  missed  false alarms  unjudged
+    Labasa      1      1h50        0       0             0
+    Tubou       1      1h01        1       0             0
+    Reef        0      -           0       1             0
+    Shoal       1      0h00        2       0             0
+    Nuku'alofa  0      -           0       0             2
+    Port Vila   0      -           0       0             0
+    all towns   3      0h57        3       1             2
+
+    """
+
+  check_verify(past_tonga, six_towns, "--summary", CommandResult { stdout })
+}
+
+test "the summary adds up all the storms, and rounds a half up" with scenarios {
+  text = one_storm_misdated + """
+    CYCLONE 202609 001 2027030100 90000 11000 21600 {gales} 90012 11000 21630 =
+    CYCLONE 202609 002 2027030112 90000 11000 21628 =
+    """
+
+  stdout = """
+    town       timed  mean error  missed  false alarms  unjudged
+    Near       2      0h13        0       0             2
+    Far        0      -           0       0             3
+    all towns  2      0h13        0       0             5
+
+    """
+
+  check_verify(text, "Near,0.1,162.5\nFar,40,100\n", "--summary", CommandResult {
+    exit_code: 1,
+    stdout,
+    stderr: one_storm_warning,
+  })
+}
+
+test "an empty archive is still summed up, and towns that share a name stay apart" with scenarios {
+  stdout = """
+    town       timed  mean error  missed  false alarms  unjudged
+    Twin       0      -           0       0             0
+    Twin       0      -           0       0             0
+    all towns  0      -           0       0             0
+
+    """
+
+  check_verify("", "Twin,0,0\nTwin,1,1\n", "--summary", CommandResult { stdout })
+}
+
 test "an empty archive gives just a heading" with scenarios {
   with_archive("", () => {
     ran = run_command(

@@ -7,6 +7,7 @@ import ./compare { Difference }
 import ./dates
 import ./exposure { Spell }
 import ./flags
+import ./tally
 import ./towns { Town }
 import ./verdict { Finding, Verdict }
 
@@ -292,6 +293,30 @@ fn verdict_cell(judged: Verdict) -> Text {
 
 fn lead_cell(forecast: Advisory, actual: Arrival?) -> Text {
   if actual is some(:at(time)) { span_cell(time - forecast.issued) } else { "-" }
+}
+
+pub fn summary(advisories: [Advisory], coast: [Town], strength: Strength) -> Text {
+  storms = advisories.chunks_by(forecast => forecast.storm)
+  var rows: List<List<Text>> = [
+    ["town", "timed", "mean error", "missed", "false alarms", "unjudged"],
+  ]
+  var all = List<Verdict>()
+  for town in coast {
+    judged = storms.flat_map(
+      storm => verdict.findings(storm, town, strength).filter_map(found => found?.verdict)
+    )
+    rows.push(summary_row(town.name, judged))
+    all.append(judged)
+  }
+
+  rows.push(summary_row("all towns", all))
+  unicode.format_table(rows, [])
+}
+
+fn summary_row(name: Str, judged: [Verdict]) -> List<Text> {
+  total = tally.of(judged)
+  mean = total.mean_error.map(span_cell) else "-"
+  [name, "{total.timed}", mean, "{total.missed}", "{total.false_alarms}", "{total.unjudged}"]
 }
 
 fn span_cell(span: Duration) -> Text {
