@@ -1,10 +1,12 @@
 #!/usr/bin/env python3
-"""Runs each command of the built program on a busy season, and on the longest possible advisory."""
+"""Runs each command of the built program on a busy season, and on the longest possible advisory and storms."""
 
 import os
 import random
+import re
 import subprocess
 import sys
+from collections import Counter
 from datetime import datetime, timedelta, timezone
 from pathlib import Path
 
@@ -46,8 +48,24 @@ def longest_advisory():
     return Advisory(999999, 999, datetime(9998, 12, 31, 23, tzinfo=timezone.utc), points)
 
 
+def longest_storms():
+    """Yields two storms of 999 advisories, which are a day apart in one and ten years apart in the other."""
+    for storm, days in [(1, 1), (2, 3650)]:
+        for number in range(1, 1000):
+            issued = datetime(1, 1, 1, tzinfo=timezone.utc) + timedelta(days=days * number)
+            points = [Point(hour, 200, wrapped(1500 + (24 * number + hour) % 400), random_winds()) for hour in [0, 24, 48]]
+            yield Advisory(storm, number, issued, points)
+
+
 def run(*arguments):
     return subprocess.check_output([os.environ["PROGRAM"], *arguments], text=True).splitlines()
+
+
+def timed_rows(*arguments):
+    """Returns the cells of a command's rows, and the processor time that it took."""
+    before = os.times().children_user
+    lines = run(*arguments)
+    return [re.split("  +", line) for line in lines[1:]], os.times().children_user - before
 
 
 def check(file, advisories):
@@ -57,11 +75,22 @@ def check(file, advisories):
 
     # A town has an arrival in just those advisories that give it a spell.
     with_spell = {tuple(row.split()[:3]) for row in run("winds", file, "towns.csv")[1:]}
-    with_arrival = {tuple(row.split()[:3]) for row in run("shifts", file, "towns.csv")[1:] if not row.endswith("none")}
+    shifts, shifts_time = timed_rows("shifts", file, "towns.csv")
+    with_arrival = {tuple(row[:3]) for row in shifts if row[4] != "none"}
     assert with_spell and with_spell == with_arrival
+
+    # Every arrival that's still to come is verified, and the summary counts each row.
+    verdicts, verify_time = timed_rows("verify", file, "towns.csv")
+    predicted = [row[:3] + [row[4]] for row in shifts if row[4] not in ("none", "already inside")]
+    assert [row[:3] + [row[5]] for row in verdicts if row[5] != "none"] == predicted
+    totals, summary_time = timed_rows("verify", file, "towns.csv", "--summary")
+    counted = Counter({row[0]: sum(map(int, [row[1], *row[3:]])) for row in totals})
+    assert counted == Counter([row[1] for row in verdicts] + ["all towns"] * len(verdicts))
+    assert max(verify_time, summary_time) < 3 * shifts_time + 1, (file, shifts_time, verify_time, summary_time)
 
 
 towns = [f"T{at},{rng.uniform(0, 40):.2f},{wrapped(rng.randint(1100, 2100)) / 10}\n" for at in range(200)]
 Path("towns.csv").write_text("name,latitude,longitude\n" + "".join(towns))
 check("season.txt", list(busy_season()))
 check("longest.txt", [longest_advisory()])
+check("storms.txt", list(longest_storms()))

@@ -31,6 +31,12 @@ expect_text out 'The readers agree on every field of 4 advisories.'
 expect_exit 1 "$PROGRAM" shifts season.txt towns.csv
 expect_text out 'Tubou       002   2h46 earlier'
 
+expect_exit 1 "$PROGRAM" verify season.txt towns.csv
+expect_text out 'Labasa      001   0h56 too late  8h59'
+
+expect_exit 1 "$PROGRAM" verify season.txt towns.csv --summary
+expect_text out 'all towns   2      0h39        0       1             8'
+
 # A table that's cut short would read as calm weather, so losing output is an error.
 if [ -w /dev/full ]; then
   expect_exit 2 sh -c '"$0" winds season.txt towns.csv > /dev/full' "$PROGRAM"
