@@ -315,7 +315,7 @@ pub fn summary(advisories: [Advisory], coast: [Town], strength: Strength) -> Tex
 
 fn summary_row(name: Str, judged: [Verdict]) -> List<Text> {
   total = tally.of(judged)
-  mean = total.mean_error.map(span_cell) else "-"
+  mean = total.mean_minutes.map(minutes => span_cell(1m * minutes)) else "-"
   [name, "{total.timed}", mean, "{total.missed}", "{total.false_alarms}", "{total.unjudged}"]
 }
 

@@ -1,6 +1,8 @@
 // Judges each of a storm's forecasts against what happened.
 import ./advisory { Advisory, Strength }
 import ./arrival { Arrival }
+import ./dates
+import ./exposure { Spell }
 import ./record
 import ./towns { Town }
 
@@ -15,9 +17,54 @@ pub type Verdict =
 // One row of the table. There's no actual arrival if the storm has no record.
 pub data Finding { verdict: Verdict, predicted: Arrival, actual: Arrival? }
 
+// The row only says what the record's spells show, from `start` through their `last` minute.
+spec fn is_borne_out(found: Finding, spells: [Spell], start: Moment, last: Moment) -> Bool {
+  actual = found.actual else return false
+  record.is_actual(actual, spells, start) and match (found.predicted, actual) {
+    (:at(due), :at(time)) => found.verdict is :error(by)
+      and by == due - time
+      and record.is_calm(spells, start, time)
+      and exposure.says(spells, time, :inside)
+    (:at(due), :clear) => record.is_calm(spells, start, none)
+      and if due <= last { found.verdict is :false_alarm } else { found.verdict is :not_covered }
+    (:clear, _) => found.verdict is :missed | :unknown
+    else => found.verdict is :unknown
+  }
+}
+
+// Winds that weren't forecast are always a miss, and an unknown minute is never passed over.
+spec fn hides_nothing(
+  found: Finding?,
+  forecast: Advisory,
+  predicted: Arrival,
+  spells: [Spell],
+) -> Bool {
+  came = record.meets(spells, :inside, forecast.issued, forecast.end())
+  may_have_come = record.meets(spells, :unknown, forecast.issued, forecast.end())
+  (found?.verdict == :missed) == (predicted is :clear and came)
+    and (found is none)
+      == (predicted is :already or (predicted is :clear and not came and not may_have_come))
+}
+
 // Returns what's found for each of the storm's advisories, or none if it gets no row.
 pub fn findings(storm: [Advisory], town: Town, strength: Strength) -> List<Finding?> {
-  require storm.size > 0
+  require record.is_one_storm(storm)
+  claim result.size == storm.size
+  claim every at, forecast in storm {
+    predicted = arrival.predicted(forecast, town, strength)
+    if dates.are_in_order(storm) {
+      spells = record.spells(storm, town, strength)
+      hides_nothing(result[at], forecast, predicted, spells)
+        and if result[at] is some(found) {
+          found.predicted == predicted
+            and is_borne_out(found, spells, forecast.issued, storm[storm.size - 1].issued)
+        }
+    } else if predicted is :already {
+      result[at] is none
+    } else {
+      result[at] == Finding { verdict: :misdated, predicted, actual: none }
+    }
+  }
 
   happened = record.of(storm, town, strength)
   storm.map(forecast => {
