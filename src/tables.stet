@@ -239,6 +239,29 @@ expect arrival_cell(:unknown(Moment.epoch(), Moment.epoch() + 90m))
   == "unknown: 1970-01-01 00:00 to 1970-01-01 01:30"
 
 pub fn verdicts(advisories: [Advisory], coast: [Town], strength: Strength) -> Text {
+  claim unicode.format_table returned result
+  claim before unicode.format_table(rows, _) {
+    every storm in advisories.chunks_by(forecast => forecast.storm) {
+      every town in coast { has_all(rows, verdict_rows(storm, town, strength)) }
+    }
+  }
+
+  // There are no other rows below the heading, and no more of them than that.
+  claim before unicode.format_table(rows, _) {
+    every at in 1..rows.size {
+      any storm in advisories.chunks_by(forecast => forecast.storm) {
+        any town in coast { verdict_rows(storm, town, strength).has(rows[at]) }
+      }
+    }
+  }
+
+  claim before unicode.format_table(rows, _) {
+    rows.size
+      == 1 + advisories
+        .chunks_by(forecast => forecast.storm)
+        .sum(storm => coast.sum(town => verdict_rows(storm, town, strength).size))
+  }
+
   var rows: List<List<Text>> = [
     [
       "storm",
@@ -258,10 +281,23 @@ pub fn verdicts(advisories: [Advisory], coast: [Town], strength: Strength) -> Te
 }
 
 fn verdict_rows(storm: [Advisory], town: Town, strength: Strength) -> List<List<Text>> {
-  require storm.size > 0
+  spec due = verdict.findings(storm, town, strength)
+  claim every at, each in due {
+    if each is some(found) { result.has(verdict_row(storm[at], town, found)) }
+  }
+
+  // The rows are the verdicts that the summary counts, one for one.
+  spec counted = storm_verdicts(storm, town, strength)
+  claim result.size == counted.size
+  claim every at, row in result { row.size == 7 and row[3] == verdict_cell(counted[at]) }
 
   var rows = List<List<Text>>()
   for at, each in verdict.findings(storm, town, strength) {
+    spec so_far = due[..at].filter_map(found => found?.verdict)
+
+    invariant rows.size == so_far.size
+    invariant every done, row in rows { row.size == 7 and row[3] == verdict_cell(so_far[done]) }
+
     if each is some(found) { rows.push(verdict_row(storm[at], town, found)) }
   }
 
@@ -278,6 +314,9 @@ fn verdict_row(forecast: Advisory, town: Town, found: Finding) -> List<Text> {
 }
 
 fn verdict_cell(judged: Verdict) -> Text {
+  claim (result == "missed") == (judged is :missed)
+  claim (result == "false alarm") == (judged is :false_alarm)
+
   match judged {
     :error(by) => {
       if by == 0s { return "exact" }
@@ -292,19 +331,41 @@ fn verdict_cell(judged: Verdict) -> Text {
 }
 
 fn lead_cell(forecast: Advisory, actual: Arrival?) -> Text {
+  claim (result == "-") == (actual is not some(:at(_)))
+
   if actual is some(:at(time)) { span_cell(time - forecast.issued) } else { "-" }
 }
 
 pub fn summary(advisories: [Advisory], coast: [Town], strength: Strength) -> Text {
-  storms = advisories.chunks_by(forecast => forecast.storm)
+  claim unicode.format_table returned result
+
+  // Each verdict is counted for its town, and once more for all towns.
+  claim before unicode.format_table(rows, _) {
+    rows.size == coast.size + 2 and every at, town in coast {
+      sums_up(rows[at + 1], town.name, town_verdicts(advisories, town, strength))
+    }
+  }
+
+  claim before unicode.format_table(rows, _) {
+    rows.last() is some(row)
+      and sums_up(
+        row,
+        "all towns",
+        coast.flat_map(town => town_verdicts(advisories, town, strength)),
+      )
+  }
+
   var rows: List<List<Text>> = [
     ["town", "timed", "mean error", "missed", "false alarms", "unjudged"],
   ]
   var all = List<Verdict>()
-  for town in coast {
-    judged = storms.flat_map(
-      storm => verdict.findings(storm, town, strength).filter_map(found => found?.verdict)
-    )
+  for done, town in coast {
+    invariant all == coast[..done].flat_map(past => town_verdicts(advisories, past, strength))
+    invariant every at, past in coast[..done] {
+      sums_up(rows[at + 1], past.name, town_verdicts(advisories, past, strength))
+    }
+
+    judged = town_verdicts(advisories, town, strength)
     rows.push(summary_row(town.name, judged))
     all.append(judged)
   }
@@ -313,7 +374,39 @@ pub fn summary(advisories: [Advisory], coast: [Town], strength: Strength) -> Tex
   unicode.format_table(rows, [])
 }
 
+fn town_verdicts(advisories: [Advisory], town: Town, strength: Strength) -> List<Verdict> {
+  // No storm is left out, or counted twice.
+  claim result == advisories
+    .chunks_by(forecast => forecast.storm)
+    .flat_map(storm => storm_verdicts(storm, town, strength))
+
+  var judged = List<Verdict>()
+  for storm in advisories.chunks_by(forecast => forecast.storm) {
+    judged.append(storm_verdicts(storm, town, strength))
+  }
+
+  judged
+}
+
+fn storm_verdicts(storm: [Advisory], town: Town, strength: Strength) -> List<Verdict> {
+  verdict.findings(storm, town, strength).filter_map(found => found?.verdict)
+}
+
+spec fn sums_up(row: [Text], name: Str, judged: [Verdict]) -> Bool {
+  timed = judged.count(each => each is :error(_))
+  missed = judged.count(each => each is :missed)
+  false_alarms = judged.count(each => each is :false_alarm)
+  row.size == 6
+    and row[0] == name
+    and row[1] == "{timed}"
+    and row[3] == "{missed}"
+    and row[4] == "{false_alarms}"
+    and row[5] == "{judged.size - timed - missed - false_alarms}"
+}
+
 fn summary_row(name: Str, judged: [Verdict]) -> List<Text> {
+  claim sums_up(result, name, judged)
+
   total = tally.of(judged)
   mean = total.mean_minutes.map(minutes => span_cell(1m * minutes)) else "-"
   [name, "{total.timed}", mean, "{total.missed}", "{total.false_alarms}", "{total.unjudged}"]
