@@ -1,7 +1,9 @@
 # Notes
 
 ## Open questions
-None.
+The ticket for `--lasting` doesn't mention unknown distances, so rule 1 decides both of these for now.
+- Is a short stay a brush if it borders on unknown minutes? By the ticket's words it is, but that takes those minutes for calm. So it's kept wherever they could make it count, and the arrival is unknown.
+- Should unknown minutes that are too few to hold a stay that counts still make an arrival unknown? They do, as they did before. The other choice is to pass over them, which could print `none` or `dropped` for a forecast with an unknown distance.
 
 ## Rules that must always hold
 1. An unknown distance is never treated as calm weather. This speaks of whole minutes, which is when a town is looked at.
@@ -15,6 +17,8 @@ None.
 9. What happened is never made up. An error, a lead or a false alarm is only given when every minute that it rests on is known.
 10. When the record has a town inside during a forecast that predicted `none`, that's always a miss.
 11. The summary counts every row of `verify`'s table exactly once for its town, and once for `all towns`.
+12. A stay that lasts at least `--lasting` minutes is never left out of `winds`, and no arrival is ever later than its start.
+13. Without `--lasting`, or with `--lasting 1`, no stay is passed over.
 
 ## Other rules
 - FORMAT.md is the center's code. It says what an omitted distance repeats, and that every readable copy of a repeated number is rejected.
@@ -27,6 +31,10 @@ None.
 - A town inside a stronger wind is inside the weaker ones too, whatever their distances say. A stronger wind's unknown distance casts no doubt on a weaker one's known distance.
 - Flags compare known distances, restored ones included, in the same quarter of the same point. Equal reaches aren't flagged. A flagged advisory is still used. A damaged one is only rejected, since none of its groups can be trusted.
 - A shift is measured from the storm's previous advisory that could be read, even across a gap in the numbers. Only the first arrival in a forecast counts.
+- A stay is an unbroken run of minutes inside the winds, within one forecast, and its length includes its first and last minutes. It counts if it lasts at least `--lasting` minutes, or includes the forecast's first or last minute. Stays are never added together.
+- Any other stay is a brush, unless it would count if the town were inside at every unknown minute. Then it's in doubt. `winds` leaves out only the brushes, so a stay in doubt and an unknown spell of any length keep their rows.
+- In `shifts`, the arrival is the start of the first stay that counts. It's unknown if an unknown spell or a stay in doubt comes first, and then runs from that one's start to the start of the first stay that counts, if there is one.
+- `--lasting` is a whole number from 1 to 1440. Only `winds` and `shifts` take it, so `verify` judges every minute.
 - Dates are compared between a storm's kept advisories, by number, even across a gap. Equal times are in order, and rejected advisories play no part. An advisory in doubt is still kept, restored from and flagged, and has the same rows and arrivals.
 - One bad row in the towns stops the run. Towns are listed in the file's order, and two may share a name.
 - A row of empty cells in the towns, such as `,,`, is blank. A line of spaces is a bad row.
