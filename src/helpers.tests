@@ -1,5 +1,6 @@
 import ./advisory { Advisory, Distance, Reach, Winds }
 import ./archive
+import ./exposure { Exposure, Spell }
 import ./old_reader { Answer }
 
 pub fn stet_answer(text: [u8]) -> Answer { Answer.of(archive.decode(text)) }
@@ -13,4 +14,21 @@ pub fn winds_of(distances: [Distance]) -> Winds {
   var winds = advisory.all_omitted
   for slot, distance in distances { winds[slot] = Reach { distance, is_restored: false } }
   winds
+}
+
+// The picture has a mark for each minute from the epoch: # is inside, ? unknown and . outside.
+pub fn spells_of(picture: Str) -> List<Spell> {
+  var spells = List<Spell>(), first = Moment.epoch()
+  for run in picture.bytes.chunks_by(mark => mark) {
+    exposure: Exposure = match run[0] {
+      '#' => :inside
+      '?' => :unknown
+      else => :outside
+    }
+
+    spells.push(Spell { exposure, first, last: first + 1m * (run.size - 1) })
+    first += 1m * run.size
+  }
+
+  spells
 }

@@ -12,6 +12,7 @@ import ./exposure
 import ./flags { Inversion }
 import ./old_reader { Answer, OldReader }
 import ./record
+import ./stays { Lasting }
 import ./tables
 import ./towns { Town }
 
@@ -22,7 +23,7 @@ type Command =
   // compare each field with what the Python reader decodes
   | compare(archive: cli.File)
   // list when each town lay inside the winds
-  | winds(archive: cli.File, towns: cli.File, Threshold)
+  | winds(archive: cli.File, towns: cli.File, Threshold, Brushes)
   // list how each town's predicted arrival moved between advisories
   | shifts(archive: cli.File, towns: cli.File, Threshold)
   // judge each town's predicted arrival against what happened
@@ -34,12 +35,17 @@ data Threshold {
   knots: Knots = 34,  // the weakest wind that counts: 34, 50 or 64
 }
 
+data Brushes {
+  lasting: Lasting = 1,  // pass over stays in the winds that are shorter than this: 1 to 1440
+}
+
 data Layout {
   summary: Bool,  // sum up the verdicts for each town instead
 }
 
 Command is cli.Cli
 Threshold is cli.Cli
+Brushes is cli.Cli { lasting as "--lasting MINUTES" }
 Layout is cli.Cli
 
 fn Threshold.strength(self) -> Strength {
@@ -149,7 +155,7 @@ fn Command.archive(self) -> Path {
   match self {
     :decode(file)
       | :compare(file)
-      | :winds(file, _, _)
+      | :winds(file, _, _, _)
       | :shifts(file, _, _)
       | :verify(file, _, _, _) => file.path()
   }
@@ -169,8 +175,8 @@ spec fn is_table_for(command: Command, advisories: [Advisory], table: Text) -> B
   match command {
     :decode(_) => tables.decoded(advisories) returned table
     :compare(_) => tables.compared returned table
-    :winds(_, _, _) => any tables.winds(given, coast, _) returned made {
-      given == advisories and is_whole_coast(coast) and made == table
+    :winds(_, _, _, brushes) => any tables.winds(given, coast, _, lasting) returned made {
+      given == advisories and is_whole_coast(coast) and lasting == brushes.lasting and made == table
     }
     :shifts(_, _, _) => any tables.shifts(given, coast, _) returned made {
       given == advisories and is_whole_coast(coast) and made == table
@@ -225,7 +231,7 @@ fn run(command: Command) -> Report {
 
   // Only the winds that --knots asks for are worked out.
   claim before exposure.spells(_, _, strength) {
-    command is :winds(_, _, threshold) | :shifts(_, _, threshold) | :verify(_, _, threshold, _)
+    command is :winds(_, _, threshold, _) | :shifts(_, _, threshold) | :verify(_, _, threshold, _)
       and strength.knots == threshold.knots
   }
 
@@ -245,8 +251,8 @@ fn run(command: Command) -> Report {
       if not differences.is_empty() { is_clean = false }
       tables.compared(decoded.advisories.size, differences)
     }
-    :winds(_, file, threshold) =>
-      tables.winds(decoded.advisories, read_towns(file), threshold.strength())
+    :winds(_, file, threshold, brushes) =>
+      tables.winds(decoded.advisories, read_towns(file), threshold.strength(), brushes.lasting)
     :shifts(_, file, threshold) =>
       tables.shifts(decoded.advisories, read_towns(file), threshold.strength())
     :verify(_, file, threshold, layout) if layout.summary =>

@@ -535,10 +535,7 @@ test "dates that run backward are warned of, and mask just the shifts that they 
 }
 
 fn check_verify(text: Str, places: Str, options: Str, expected: CommandResult) {
-  with_archive(text, () => {
-    write_file("towns", "name,latitude,longitude\n{places}")
-    expect run_command("verify archive towns {options}") == expected
-  })
+  check_table("verify", text, places, options, expected)
 }
 
 const past_tonga = """
@@ -779,6 +776,93 @@ test "an empty archive is still summed up, and towns that share a name stay apar
     """
 
   check_verify("", "Twin,0,0\nTwin,1,1\n", "--summary", CommandResult { stdout })
+}
+
+fn check_table(command: Str, text: Str, places: Str, options: Str, expected: CommandResult) {
+  with_archive(text, () => {
+    write_file("towns", "name,latitude,longitude\n{places}")
+    expect run_command("{command} archive towns {options}") == expected
+  })
+}
+
+const along_the_equator = """
+  CYCLONE 202607 001 2027010400
+  90000 11000 21600 {gales}
+  90012 11000 21624
+  90024 11000 21648 =
+
+  """
+
+const four_towns = "Direct,0.1,162.5\nEdge,0.994,162.4\nFringe,-0.9942,163.0017\nFar,5,162.5\n"
+
+test "winds keeps a stay that lasts just long enough, and leaves out a shorter one" with scenarios {
+  stdout = """
+    storm   town    adv  34 kt   from (UTC)        through
+    202607  Direct  001  inside  2027-01-04 07:32  2027-01-04 17:28
+    202607  Edge    001  inside  2027-01-04 11:30  2027-01-04 12:30
+
+    """
+
+  check_table("winds", along_the_equator, four_towns, "--lasting 61", CommandResult { stdout })
+}
+
+const back_and_forth = """
+  CYCLONE 202607 001 2027010400
+  90000 11000 21600 {gales}
+  90012 11000 21624
+  90024 11000 21600
+  90036 11010 21612 =
+  CYCLONE 202607 002 2027010406
+  90000 11000 21600
+  90012 11000 21624
+  90024 11000 21600 =
+
+  """
+
+const on_the_edge = "Edge,0.997,161.2\n"
+
+test "winds never adds separate stays together" with scenarios {
+  stdout = """
+    storm   town  adv  34 kt   from (UTC)        through
+    202607  Edge  001  inside  2027-01-05 04:19  2027-01-05 12:00 (forecast ends)
+
+    """
+
+  check_table("winds", back_and_forth, on_the_edge, "--lasting 60", CommandResult { stdout })
+}
+
+// In 002, the town passes into the slashed quarter while it's inside.
+const slashed_behind = """
+  CYCLONE 202607 001 2027010400 90000 11000 21600 {gales} 90012 11000 21624 =
+  CYCLONE 202607 002 2027010400 90000 11000 21600 34/// 90012 11000 21624 =
+
+  """
+
+test "winds keeps a short stay that may go on through unknown minutes" with scenarios {
+  stdout = """
+    storm   town  adv  34 kt    from (UTC)        through
+    202607  Edge  002  inside   2027-01-04 05:40  2027-01-04 06:00
+    202607  Edge  002  unknown  2027-01-04 06:01  2027-01-04 12:00 (forecast ends)
+
+    """
+
+  check_table("winds", slashed_behind, on_the_edge, "--lasting 1440", CommandResult { stdout })
+}
+
+test "--lasting is a whole number from 1 to 1440" with scenarios {
+  with_archive(along_the_equator, () => {
+    ran = run_command("winds archive towns --lasting {each("0", "1441", "-5", "1.5", "1h", "")}")
+    expect (ran.exit_code, ran.stdout) == (2, "") and ran.stderr.contains("--lasting")
+  })
+}
+
+test "the other commands refuse --lasting" with scenarios {
+  with_archive(along_the_equator, () => {
+    write_file("towns", "name,latitude,longitude\n{four_towns}")
+    command = each("decode archive", "compare archive", "verify archive towns")
+    ran = run_command("{command} --lasting {each(1, 60)}")
+    expect (ran.exit_code, ran.stdout) == (2, "") and ran.stderr.contains("--lasting")
+  })
 }
 
 test "an empty archive gives just a heading" with scenarios {

@@ -7,6 +7,7 @@ import ./compare { Difference }
 import ./dates
 import ./exposure { Spell }
 import ./flags
+import ./stays { Lasting }
 import ./tally
 import ./towns { Town }
 import ./verdict { Finding, Verdict }
@@ -50,11 +51,11 @@ pub fn compared(count: Int, differences: [Difference]) -> Text {
   unicode.format_table(rows, [])
 }
 
-pub fn winds(advisories: [Advisory], coast: [Town], strength: Strength) -> Text {
+pub fn winds(advisories: [Advisory], coast: [Town], strength: Strength, lasting: Lasting) -> Text {
   claim unicode.format_table returned result
   claim before unicode.format_table(rows, _) {
     every storm in advisories.chunks_by(forecast => forecast.storm) {
-      every town in coast { has_all(rows, wind_rows(storm, town, strength)) }
+      every town in coast { has_all(rows, wind_rows(storm, town, strength, lasting)) }
     }
   }
 
@@ -62,7 +63,7 @@ pub fn winds(advisories: [Advisory], coast: [Town], strength: Strength) -> Text 
     ["storm", "town", "adv", "{strength.knots} kt", "from (UTC)", "through"],
   ]
   for storm in advisories.chunks_by(forecast => forecast.storm) {
-    for town in coast { rows.append(wind_rows(storm, town, strength)) }
+    for town in coast { rows.append(wind_rows(storm, town, strength, lasting)) }
   }
 
   unicode.format_table(rows, [])
@@ -73,27 +74,31 @@ spec fn has_all(rows: [List<Text>], wanted: [List<Text>]) -> Bool {
 }
 
 // Lists one town's spells in each of a storm's advisories.
-fn wind_rows(storm: [Advisory], town: Town, strength: Strength) -> List<List<Text>> {
-  // A reader takes any time that isn't listed as calm, so only the outside spells are left out.
+fn wind_rows(
+  storm: [Advisory],
+  town: Town,
+  strength: Strength,
+  lasting: Lasting,
+) -> List<List<Text>> {
+  // A reader takes any time that isn't listed as calm, so only the outside spells and the brushes
+  // are left out.
   claim every forecast in storm {
-    every spell in exposure.spells(forecast, town, strength) {
-      if spell.exposure is not :outside { result.has(spell_row(forecast, town, spell)) }
+    spells = exposure.spells(forecast, town, strength)
+    every at, spell in spells {
+      if spell.exposure is not :outside and not stays.is_brush(spells, at, lasting) {
+        result.has(spell_row(forecast, town, spell))
+      }
     }
   }
 
   var rows = List<List<Text>>()
-  for done, forecast in storm {
-    invariant every past in storm[..done] {
-      every spell in exposure.spells(past, town, strength) {
-        if spell.exposure is not :outside { rows.has(spell_row(past, town, spell)) }
+  for forecast in storm {
+    spells = exposure.spells(forecast, town, strength)
+    for at, spell in spells {
+      if spell.exposure is not :outside and not stays.is_brush(spells, at, lasting) {
+        rows.push(spell_row(forecast, town, spell))
       }
     }
-
-    rows.append(
-      exposure.spells(forecast, town, strength)
-        .filter(spell => spell.exposure is not :outside)
-        .map(spell => spell_row(forecast, town, spell))
-    )
   }
 
   rows

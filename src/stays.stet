@@ -1,0 +1,26 @@
+// Tells the stays in the winds that count from the brief brushes. Each `spells` here is one whole
+// forecast's, so a stay is a spell that's inside.
+import ./exposure { Spell }
+
+// The fewest minutes that a stay has to last.
+pub type Lasting = Int where 1 <= it <= 1440, "must be from 1 to 1440"
+
+// A stay at either end of the forecast counts, since it may go on beyond it.
+pub fn counts(spells: [Spell], at: Int, lasting: Lasting) -> Bool {
+  require 0 <= at < spells.size
+
+  spell = spells[at]
+  spell.exposure is :inside
+    and (at == 0 or at == spells.size - 1 or spell.last + 1m - spell.first >= 1m * lasting)
+}
+
+// A stay may go on through unknown minutes, so it's only a brush if the known calm on both sides
+// leaves it no room to count. One that neither counts nor is a brush is in doubt.
+pub fn is_brush(spells: [Spell], at: Int, lasting: Lasting) -> Bool {
+  require 0 <= at < spells.size
+
+  if spells[at].exposure is not :inside or counts(spells, at, lasting) { return false }
+  before = spells[..at].last_where(spell => spell.exposure is :outside) else return false
+  after = spells[at + 1..].first_where(spell => spell.exposure is :outside) else return false
+  after.first - (before.last + 1m) < 1m * lasting
+}
