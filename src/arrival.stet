@@ -1,11 +1,12 @@
 // When an advisory has the winds reaching a town, and how that moved since the one before.
 import ./advisory { Advisory, Quarter, Strength }
 import ./exposure { Spell }
+import ./stays { Lasting }
 import ./towns { Town }
 import ./track
 
 pub type Arrival =
-  | clear    // The town is outside for the whole forecast.
+  | clear    // The town is outside for the whole forecast, apart from any brushes.
   | already  // It's inside at hour 0, so the winds came at some earlier time.
   | at(Moment)
   | unknown(earliest: Moment, latest: Moment?)  // With no latest, they may not come at all.
@@ -19,11 +20,18 @@ spec fn implies_calm(arrival: Arrival, moment: Moment) -> Bool {
   }
 }
 
-pub fn predicted(forecast: Advisory, town: Town, strength: Strength) -> Arrival {
-  // Until its arrival, the town is outside the winds, and the distances that say so are known.
+pub fn predicted(
+  forecast: Advisory,
+  town: Town,
+  strength: Strength,
+  lasting: Lasting = 1,
+) -> Arrival {
+  // If every stay counts, the town is outside the winds until its arrival, and the distances that
+  // say so are known.
   claim every leg in track.legs(forecast) {
     every minute in 0..leg.minutes {
-      if towns.keeps_pace(leg, town)
+      if lasting == 1
+          and towns.keeps_pace(leg, town)
           and implies_calm(result, forecast.time_of(leg.from) + 1m * minute) {
         exposure.seen(leg, minute, town, strength) is :outside and every quarter: Quarter {
           if town.offset_from(leg.center(minute)).is_in(quarter) {
@@ -47,10 +55,14 @@ pub fn predicted(forecast: Advisory, town: Town, strength: Strength) -> Arrival 
   spec spells = exposure.spells(forecast, town, strength)
   claim if result is :already { spells[0].exposure is :inside }
   claim if result is :at(time) { exposure.says(spells, time, :inside) }
-  claim if result is :unknown(earliest, _) { exposure.says(spells, earliest, :unknown) }
+  claim if result is :unknown(earliest, _) {
+    exposure.says(spells, earliest, :unknown)
+      or (lasting > 1 and exposure.says(spells, earliest, :inside))
+  }
+
   claim if result is :unknown(_, some(latest)) { exposure.says(spells, latest, :inside) }
 
-  of(exposure.spells(forecast, town, strength))
+  of(stays.weighed(exposure.spells(forecast, town, strength), lasting))
 }
 
 fn of(spells: [Spell]) -> Arrival {

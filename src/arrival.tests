@@ -1,4 +1,5 @@
 import ./exposure { Exposure }
+import ./helpers { spells_of }
 
 fn hour(count: Int) -> Moment { Moment.epoch() + 1h * count }
 
@@ -16,6 +17,19 @@ expect of_hours([:outside, :inside, :unknown, :inside]) == :at(hour(1))
 expect of_hours([:outside, :unknown, :outside, :inside]) == :unknown(hour(1), hour(3))
 expect of_hours([:unknown, :inside, :outside, :inside]) == :unknown(hour(0), hour(1))
 expect of_hours([:unknown, :outside]) == :unknown(hour(0), none)
+
+fn minute(count: Int) -> Moment { Moment.epoch() + 1m * count }
+fn lasting_three(picture: Str) -> Arrival { of(stays.weighed(spells_of(picture), 3)) }
+
+expect lasting_three(".##.#?") == :unknown(minute(4), none)
+expect lasting_three(".##.##.") == :clear
+expect lasting_three(".##.###.") == :at(minute(4))
+expect lasting_three(".##.#") == :at(minute(4))
+expect lasting_three(".###?") == :at(minute(1))
+expect lasting_three("#?.") == :already
+expect lasting_three(".#?###.") == :unknown(minute(1), minute(3))
+expect lasting_three("?#.##.") == :unknown(minute(0), none)
+expect lasting_three(".#?.###.") == :unknown(minute(2), minute(4))
 
 fn shifted(earlier: Arrival, later: Arrival) -> Shift { shift(earlier, later, hour(6), hour(30)) }
 

@@ -25,7 +25,7 @@ type Command =
   // list when each town lay inside the winds
   | winds(archive: cli.File, towns: cli.File, Threshold, Brushes)
   // list how each town's predicted arrival moved between advisories
-  | shifts(archive: cli.File, towns: cli.File, Threshold)
+  | shifts(archive: cli.File, towns: cli.File, Threshold, Brushes)
   // judge each town's predicted arrival against what happened
   | verify(archive: cli.File, towns: cli.File, Threshold, Layout)
 
@@ -156,7 +156,7 @@ fn Command.archive(self) -> Path {
     :decode(file)
       | :compare(file)
       | :winds(file, _, _, _)
-      | :shifts(file, _, _)
+      | :shifts(file, _, _, _)
       | :verify(file, _, _, _) => file.path()
   }
 }
@@ -178,8 +178,8 @@ spec fn is_table_for(command: Command, advisories: [Advisory], table: Text) -> B
     :winds(_, _, _, brushes) => any tables.winds(given, coast, _, lasting) returned made {
       given == advisories and is_whole_coast(coast) and lasting == brushes.lasting and made == table
     }
-    :shifts(_, _, _) => any tables.shifts(given, coast, _) returned made {
-      given == advisories and is_whole_coast(coast) and made == table
+    :shifts(_, _, _, brushes) => any tables.shifts(given, coast, _, lasting) returned made {
+      given == advisories and is_whole_coast(coast) and lasting == brushes.lasting and made == table
     }
     :verify(_, _, _, layout) if layout.summary => any tables.summary(
       given, coast, _,
@@ -231,7 +231,9 @@ fn run(command: Command) -> Report {
 
   // Only the winds that --knots asks for are worked out.
   claim before exposure.spells(_, _, strength) {
-    command is :winds(_, _, threshold, _) | :shifts(_, _, threshold) | :verify(_, _, threshold, _)
+    command is :winds(_, _, threshold, _)
+        | :shifts(_, _, threshold, _)
+        | :verify(_, _, threshold, _)
       and strength.knots == threshold.knots
   }
 
@@ -253,8 +255,8 @@ fn run(command: Command) -> Report {
     }
     :winds(_, file, threshold, brushes) =>
       tables.winds(decoded.advisories, read_towns(file), threshold.strength(), brushes.lasting)
-    :shifts(_, file, threshold) =>
-      tables.shifts(decoded.advisories, read_towns(file), threshold.strength())
+    :shifts(_, file, threshold, brushes) =>
+      tables.shifts(decoded.advisories, read_towns(file), threshold.strength(), brushes.lasting)
     :verify(_, file, threshold, layout) if layout.summary =>
       tables.summary(decoded.advisories, read_towns(file), threshold.strength())
     :verify(_, file, threshold, _) =>

@@ -849,9 +849,107 @@ test "winds keeps a short stay that may go on through unknown minutes" with scen
   check_table("winds", slashed_behind, on_the_edge, "--lasting 1440", CommandResult { stdout })
 }
 
+test "a brush is no arrival, so the shifts and the rows follow from the other stays"
+    with scenarios {
+  text = """
+    CYCLONE 202607 001 2027010400 90000 11000 21600 {gales} 90024 11000 21648 =
+    CYCLONE 202607 002 2027010406 90000 11002 21612 90024 11002 21660 =
+    CYCLONE 202607 003 2027010412 90000 11000 21624 90024 11000 21672 =
+    """
+
+  places = "Direct,0.1,164.5\nEdge,0.997,164.5\nSouth,-0.997,164.5\n"
+  stdout = """
+    storm   town    adv  shift      arrival of 34 kt (UTC)
+    202607  Direct  001  first      2027-01-04 17:32
+    202607  Direct  002  unchanged  2027-01-04 17:32
+    202607  Direct  003  unchanged  2027-01-04 17:32
+    202607  Edge    002  new        2027-01-04 19:30
+    202607  Edge    003  dropped    none
+
+    """
+
+  check_table("shifts", text, places, "--lasting 60", CommandResult { stdout })
+}
+
+test "the arrival is the first stay that counts, even after brushes" with scenarios {
+  stdout = """
+    storm   town  adv  shift    arrival of 34 kt (UTC)
+    202607  Edge  001  first    2027-01-05 04:19
+    202607  Edge  002  dropped  none
+
+    """
+
+  check_table("shifts", back_and_forth, on_the_edge, "--lasting 60", CommandResult { stdout })
+}
+
+test "a stay at either end of a forecast counts, however short it is" with scenarios {
+  text = """
+    CYCLONE 202607 001 2027010400 90000 11000 21600 {gales} 90012 11000 21624 =
+    CYCLONE 202607 002 2027010406 90000 11000 21612 90006 11000 21624 =
+    """
+
+  places = "Behind,0.1,159.05\nAhead,0.1,163.35\n"
+  stdout = """
+    storm   town    adv  shift      arrival of 34 kt (UTC)
+    202607  Behind  001  first      already inside
+    202607  Behind  002  ended      none
+    202607  Ahead   001  first      2027-01-04 11:47
+    202607  Ahead   002  unchanged  2027-01-04 11:47
+
+    """
+
+  check_table("shifts", text, places, "--lasting 1440", CommandResult { stdout })
+}
+
+test "--lasting goes by --knots, and leaves the flags as they are" with scenarios {
+  text = """
+    CYCLONE 202607 001 2027010400
+    90000 13170 21790 31120 32120 33120 34120 51040 52040 53040 54040 61020 62020 63020 64020
+    90012 15170 21786 =
+    CYCLONE 202607 002 2027010403
+    90000 13171 21796
+    90012 15171 21780 61045 =
+    """
+
+  stdout = """
+    storm   town  adv   shift  arrival of 64 kt (UTC)
+    202607  Reef  002!  new    2027-01-04 06:07
+
+    """
+
+  check_table("shifts", text, "Reef,-17.3,-179.5\n", "--knots 64 --lasting 120", CommandResult {
+    exit_code: 1,
+    stdout,
+    stderr: "cyclone: storm 202607 advisory 002, hour 12, NE: flagged: 64 kt reaches farther than 50 kt\n",
+  })
+}
+
+test "a short stay that may go on makes the arrival unknown from its start" with scenarios {
+  stdout = """
+    storm   town  adv  shift    arrival of 34 kt (UTC)
+    202607  Edge  002  unknown  unknown: possible from 2027-01-04 05:40
+
+    """
+
+  check_table("shifts", slashed_behind, on_the_edge, "--lasting 60", CommandResult { stdout })
+}
+
+test "Suva's twelve minutes are the sample's only brush at 13, and none is at 12" with scenarios {
+  with_archive(season, () => {
+    write_file("towns", sample_towns)
+    command = "{each("winds", "shifts")} archive towns"
+    plain = run_command(command)
+    expect plain.stdout.contains("Suva")
+    expect run_command("{command} --lasting {each(1, 12)}") == plain
+    expect run_command("{command} --lasting 13").stdout.lines()
+      == plain.stdout.lines().filter(row => not row.contains("Suva"))
+  })
+}
+
 test "--lasting is a whole number from 1 to 1440" with scenarios {
   with_archive(along_the_equator, () => {
-    ran = run_command("winds archive towns --lasting {each("0", "1441", "-5", "1.5", "1h", "")}")
+    minutes = each("0", "1441", "-5", "1.5", "1h", "")
+    ran = run_command("{each("winds", "shifts")} archive towns --lasting {minutes}")
     expect (ran.exit_code, ran.stdout) == (2, "") and ran.stderr.contains("--lasting")
   })
 }

@@ -1,6 +1,6 @@
 // Tells the stays in the winds that count from the brief brushes. Each `spells` here is one whole
 // forecast's, so a stay is a spell that's inside.
-import ./exposure { Spell }
+import ./exposure { Exposure, Spell }
 
 // The fewest minutes that a stay has to last.
 pub type Lasting = Int where 1 <= it <= 1440, "must be from 1 to 1440"
@@ -23,4 +23,17 @@ pub fn is_brush(spells: [Spell], at: Int, lasting: Lasting) -> Bool {
   before = spells[..at].last_where(spell => spell.exposure is :outside) else return false
   after = spells[at + 1..].first_where(spell => spell.exposure is :outside) else return false
   after.first - (before.last + 1m) < 1m * lasting
+}
+
+// Returns the spells as they bear on an arrival. A brush is as good as outside, and whether the
+// winds arrive with a stay in doubt is unknown.
+pub fn weighed(spells: [Spell], lasting: Lasting) -> List<Spell> {
+  List.filled_by(spells.size, at => Spell { ..spells[at], exposure: weight(spells, at, lasting) })
+}
+
+fn weight(spells: [Spell], at: Int, lasting: Lasting) -> Exposure {
+  require 0 <= at < spells.size
+
+  if counts(spells, at, lasting) { return :inside }
+  if spells[at].exposure is :outside or is_brush(spells, at, lasting) { :outside } else { :unknown }
 }

@@ -110,11 +110,11 @@ fn spell_row(forecast: Advisory, town: Town, spell: Spell) -> List<Text> {
   town_cells(forecast, town) + [spell.exposure.name, time_cell(spell.first), through]
 }
 
-pub fn shifts(advisories: [Advisory], coast: [Town], strength: Strength) -> Text {
+pub fn shifts(advisories: [Advisory], coast: [Town], strength: Strength, lasting: Lasting) -> Text {
   claim unicode.format_table returned result
   claim before unicode.format_table(rows, _) {
     every storm in advisories.chunks_by(forecast => forecast.storm) {
-      every town in coast { has_all(rows, shift_rows(storm, town, strength)) }
+      every town in coast { has_all(rows, shift_rows(storm, town, strength, lasting)) }
     }
   }
 
@@ -122,7 +122,7 @@ pub fn shifts(advisories: [Advisory], coast: [Town], strength: Strength) -> Text
   claim before unicode.format_table(rows, _) {
     every at in 1..rows.size {
       any storm in advisories.chunks_by(forecast => forecast.storm) {
-        any town in coast { shift_rows(storm, town, strength).has(rows[at]) }
+        any town in coast { shift_rows(storm, town, strength, lasting).has(rows[at]) }
       }
     }
   }
@@ -131,14 +131,20 @@ pub fn shifts(advisories: [Advisory], coast: [Town], strength: Strength) -> Text
     ["storm", "town", "adv", "shift", "arrival of {strength.knots} kt (UTC)"],
   ]
   for storm in advisories.chunks_by(forecast => forecast.storm) {
-    for town in coast { rows.append(shift_rows(storm, town, strength)) }
+    for town in coast { rows.append(shift_rows(storm, town, strength, lasting)) }
   }
 
   unicode.format_table(rows, [])
 }
 
 // What the shift column should say for one of a storm's advisories, if it should have a row.
-spec fn due_shift(storm: [Advisory], at: Int, town: Town, strength: Strength) -> Text? {
+spec fn due_shift(
+  storm: [Advisory],
+  at: Int,
+  town: Town,
+  strength: Strength,
+  lasting: Lasting,
+) -> Text? {
   require 0 <= at < storm.size
 
   // Where the dates run backward, nobody is given a shift to or from either of the two advisories.
@@ -148,12 +154,12 @@ spec fn due_shift(storm: [Advisory], at: Int, town: Town, strength: Strength) ->
     }
   }
 
-  now = arrival.predicted(storm[at], town, strength)
+  now = arrival.predicted(storm[at], town, strength, lasting)
   if at == 0 {
     return if now is :clear { none } else { "first" }
   }
 
-  was = arrival.predicted(storm[at - 1], town, strength)
+  was = arrival.predicted(storm[at - 1], town, strength, lasting)
   if any near in at - 1..at + 2 { dates.runs_backward(storm, near) } {
     return if was is :clear and now is :clear { none } else { "misdated" }
   }
@@ -162,23 +168,31 @@ spec fn due_shift(storm: [Advisory], at: Int, town: Town, strength: Strength) ->
 }
 
 // Lists how one town's arrival moved over a storm's advisories.
-fn shift_rows(storm: [Advisory], town: Town, strength: Strength) -> List<List<Text>> {
+fn shift_rows(
+  storm: [Advisory],
+  town: Town,
+  strength: Strength,
+  lasting: Lasting,
+) -> List<List<Text>> {
   require storm.size > 0
   claim every at, forecast in storm {
-    if due_shift(storm, at, town, strength) is some(cell) {
-      result.has(shift_row(forecast, town, cell, arrival.predicted(forecast, town, strength)))
+    if due_shift(storm, at, town, strength, lasting) is some(cell) {
+      result.has(
+        shift_row(forecast, town, cell, arrival.predicted(forecast, town, strength, lasting))
+      )
     }
   }
 
   // There are no other rows.
   claim every row in result {
     any at, forecast in storm {
-      due_shift(storm, at, town, strength) is some(cell)
-        and row == shift_row(forecast, town, cell, arrival.predicted(forecast, town, strength))
+      due_shift(storm, at, town, strength, lasting) is some(cell)
+        and row
+          == shift_row(forecast, town, cell, arrival.predicted(forecast, town, strength, lasting))
     }
   }
 
-  arrivals = storm.map(forecast => arrival.predicted(forecast, town, strength))
+  arrivals = storm.map(forecast => arrival.predicted(forecast, town, strength, lasting))
   var rows = List<List<Text>>()
   if arrivals[0] is not :clear { rows.push(shift_row(storm[0], town, "first", arrivals[0])) }
   for at in 1..storm.size {
@@ -188,7 +202,7 @@ fn shift_rows(storm: [Advisory], town: Town, strength: Strength) -> List<List<Te
       arrival.shift(arrivals[at - 1], arrivals[at], storm[at].issued, storm[at].end())
     }
 
-    prove shift_cell(shift) == due_shift(storm, at, town, strength)
+    prove shift_cell(shift) == due_shift(storm, at, town, strength, lasting)
     if shift_cell(shift) is some(cell) { rows.push(shift_row(storm[at], town, cell, arrivals[at])) }
   }
 
