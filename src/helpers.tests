@@ -32,3 +32,12 @@ pub fn spells_of(picture: Str) -> List<Spell> {
 
   spells
 }
+
+// The rule for --lasting, given whether a town is inside at each minute of a forecast.
+pub fn is_in_counting_stay(inside: [Bool], minute: Int, lasting: Int) -> Bool {
+  if not inside[minute] { return false }
+  var first = minute, last = minute
+  while inside.get(first - 1) == true { first -= 1 }
+  while inside.get(last + 1) == true { last += 1 }
+  first == 0 or last == inside.size - 1 or last - first + 1 >= lasting
+}

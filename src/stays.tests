@@ -1,4 +1,4 @@
-import ./helpers { spells_of }
+import ./helpers { is_in_counting_stay, spells_of }
 
 // Says what each stay in the picture is.
 fn stays_in(picture: Str, lasting: Lasting) -> List<Text> {
@@ -30,3 +30,29 @@ expect stays_in(".#?###.", 3) == ["in doubt", "counts"]
 expect stays_in(each("?#.", ".#?"), 1440) == ["in doubt"]
 expect stays_in("???.#.???", 3) == ["brush"]
 expect stays_in(".?.", 3) == []
+
+// Returns every picture that this one could be, if each `open` mark were one of `choices`.
+fn fillings(picture: Str, open: u8, choices: [Str]) -> List<Text> {
+  at = picture.find(open) else return [picture]
+  choices.flat_map(mark => fillings("{picture[..at]}{mark}{picture[at + 1..]}", open, choices))
+}
+
+test "a stay counts if it would however the unknown minutes went, and is a brush if it never would" {
+  for picture in fillings("_".repeat(each(1..=7)), '_', [".", "?", "#"]) {
+    spells = spells_of(picture)
+    outcomes = fillings(picture, '?', [".", "#"]).map(known => known.bytes.map(mark => mark == '#'))
+    for at, spell in spells {
+      minute = (spell.first - Moment.epoch()) / 1m
+      for lasting in 1..=7 {
+        would_count = outcomes.map(inside => is_in_counting_stay(inside, minute, lasting))
+        is_stay = picture[minute] == '#'
+        expect (picture, counts(spells, at, lasting), is_brush(spells, at, lasting))
+          == (
+            picture,
+            is_stay and not would_count.has(false),
+            is_stay and not would_count.has(true),
+          )
+      }
+    }
+  }
+}

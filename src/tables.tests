@@ -1,7 +1,7 @@
-// Tests verify's tables against a slow model, which lays a storm's record out minute by minute.
+// Tests the tables against slow models, which lay forecasts and records out minute by minute.
 import ./advisory { Distance, Point }
 import ./exposure { Exposure }
-import ./helpers { winds_of }
+import ./helpers { is_in_counting_stay, winds_of }
 
 // How an advisory's number and time follow the one before.
 table Step        | numbers: Int | hours: Int {
@@ -183,4 +183,80 @@ test "verify's table and summary agree with a slow model" (
   for own in by_town { totals.push(model_total("Twin", own)) }
   totals.push(model_total("all towns", by_town.flat_map(own => own)))
   expect summary(advisories, coast, strength) == unicode.format_table(totals, [])
+}
+
+// Returns the exposure and the first and last minutes of each spell that `winds` should list, and
+// whether it's a stay that's known to count.
+fn model_spells(minutes: [Exposure], lasting: Lasting) -> List<(Exposure, Int, Int, Bool)> {
+  surely = minutes.map(minute => minute is :inside)
+  possibly = minutes.map(minute => minute is not :outside)
+  var listed = List<(Exposure, Int, Int, Bool)>(), first = 0
+  for run in minutes.chunks_by(minute => minute) {
+    if run[0] is :unknown or is_in_counting_stay(possibly, first, lasting) {
+      listed.push(
+        (run[0], first, first + run.size - 1, is_in_counting_stay(surely, first, lasting))
+      )
+    }
+
+    first += run.size
+  }
+
+  listed
+}
+
+// Each quarter has its own winds here, so that a stay can lie between calm and unknown minutes.
+type Pass { places: [Place; 3], quarters: [Width; 4], hours: Hours }
+
+fn Pass.forecast(self, number: Int) -> Advisory {
+  winds = winds_of(@quarters.map(width => width.gale) + @quarters.map(width => width.storm))
+  points = List.filled_by(3, at => Point { ..point_at(at * @hours, @places[at], :calm), winds })
+  Advisory { storm: 1, number, issued: Moment.epoch() + 1h * number, points }
+}
+
+test "winds and shifts agree with a slow model of --lasting" (
+  passes: [Pass; 3],
+  counts_gales: Bool,
+) {
+  strength = if counts_gales { Strength.gale } else { Strength.storm }
+  lasting = each(1, 20, 90, 1440)
+  storm = List.filled_by(3, at => passes[at].forecast(at + 1))
+  coast = [0.1, 0.6, -1.1].map(latitude => Town { name: "{latitude}", latitude, longitude: 179.8 })
+  var spell_rows: List<List<Text>> = [
+    ["storm", "town", "adv", "{strength.knots} kt", "from (UTC)", "through"],
+  ]
+  var arrival_rows: List<List<Text>> = [
+    ["storm", "town", "adv", "shift", "arrival of {strength.knots} kt (UTC)"],
+  ]
+  for town in coast {
+    var was = Arrival.clear
+    for forecast in storm {
+      start = forecast.issued
+      listed = model_spells(each_minute(forecast.points, town, strength), lasting)
+      for (exposure, first, last, _) in listed {
+        spell = Spell { exposure, first: start + 1m * first, last: start + 1m * last }
+        spell_rows.push(spell_row(forecast, town, spell))
+      }
+
+      now: Arrival = match listed.first() {
+        none => :clear
+        some((_, 0, _, true)) => :already
+        some((_, first, _, true)) => :at(start + 1m * first)
+        some((_, first, _, false)) => :unknown(
+          start + 1m * first,
+          listed.first_where(row => row.3).map(row => start + 1m * row.1),
+        )
+      }
+
+      if shift_cell(arrival.shift(was, now, start, forecast.end())) is some(cell) {
+        arrival_rows.push(
+          shift_row(forecast, town, if forecast.number == 1 { "first" } else { cell }, now)
+        )
+      }
+
+      was = now
+    }
+  }
+
+  expect winds(storm, coast, strength, lasting) == unicode.format_table(spell_rows, [])
+  expect shifts(storm, coast, strength, lasting) == unicode.format_table(arrival_rows, [])
 }
