@@ -48,6 +48,13 @@ def longest_advisory():
     return Advisory(999999, 999, datetime(9998, 12, 31, 23, tzinfo=timezone.utc), points)
 
 
+def flickering_advisory():
+    """Returns an advisory whose winds are only known for a minute in every two hours, so its stays are in doubt."""
+    reaches = [{(knots, quarter): Reach(miles) for knots in KNOTS for quarter in QUARTERS} for miles in [999, None]]
+    points = [Point(hour, 200, 1600, reaches[hour % 2]) for hour in range(1000)]
+    return Advisory(1, 1, datetime(2027, 1, 4, tzinfo=timezone.utc), points)
+
+
 def longest_storms():
     """Yields two storms of 999 advisories, which are a day apart in one and ten years apart in the other."""
     for storm, days in [(1, 1), (2, 3650)]:
@@ -68,16 +75,33 @@ def timed_rows(*arguments):
     return [re.split("  +", line) for line in lines[1:]], os.times().children_user - before
 
 
+def is_short_stay(row):
+    """Says whether a row of `winds` is a stay of under 1440 minutes that ends before its forecast does."""
+    if row[3] != "inside" or row[5].endswith("(forecast ends)"):
+        return False
+    return datetime.fromisoformat(row[5]) - datetime.fromisoformat(row[4]) < timedelta(minutes=1439)
+
+
 def check(file, advisories):
     Path(file).write_bytes(encode(advisories))
     assert len(run("decode", file)) == 1 + sum(len(each.points) for each in advisories)
     assert run("compare", file)[0].startswith(f"The readers agree on every field of {len(advisories):,} ")
 
     # A town has an arrival in just those advisories that give it a spell.
-    with_spell = {tuple(row.split()[:3]) for row in run("winds", file, "towns.csv")[1:]}
+    spells, spells_time = timed_rows("winds", file, "towns.csv")
+    with_spell = {tuple(row[:3]) for row in spells}
     shifts, shifts_time = timed_rows("shifts", file, "towns.csv")
     with_arrival = {tuple(row[:3]) for row in shifts if row[4] != "none"}
     assert with_spell and with_spell == with_arrival
+
+    # The longest --lasting only takes out short stays, and the arrivals go by the spells that are left.
+    lasting, lasting_time = timed_rows("winds", file, "towns.csv", "--lasting", "1440")
+    kept = set(map(tuple, lasting))
+    assert lasting == [row for row in spells if tuple(row) in kept]
+    assert all(is_short_stay(row) for row in spells if tuple(row) not in kept)
+    late, late_time = timed_rows("shifts", file, "towns.csv", "--lasting", "1440")
+    assert {tuple(row[:3]) for row in late if row[4] != "none"} == {row[:3] for row in kept}
+    assert lasting_time < 2 * spells_time + 1 and late_time < 2 * shifts_time + 1, (file, lasting_time, late_time)
 
     # Every arrival that's still to come is verified, and the summary counts each row.
     verdicts, verify_time = timed_rows("verify", file, "towns.csv")
@@ -94,3 +118,9 @@ Path("towns.csv").write_text("name,latitude,longitude\n" + "".join(towns))
 check("season.txt", list(busy_season()))
 check("longest.txt", [longest_advisory()])
 check("storms.txt", list(longest_storms()))
+
+# No calm minute ends the search from any of these stays, and none of them is a brush.
+Path("flickering.txt").write_bytes(encode([flickering_advisory()]))
+plain, plain_time = timed_rows("shifts", "flickering.txt", "towns.csv")
+late, late_time = timed_rows("shifts", "flickering.txt", "towns.csv", "--lasting", "1440")
+assert late == plain and late_time < 2 * plain_time + 1, (plain_time, late_time)
