@@ -53,7 +53,7 @@ pub fn predicted(
 
   // It's never given as earlier or as less certain than the spells have it.
   spec spells = exposure.spells(forecast, town, strength)
-  claim if result is :already { spells[0].exposure is :inside }
+  claim (result is :already) == (spells[0].exposure is :inside)
   claim if result is :at(time) { exposure.says(spells, time, :inside) }
   claim if result is :unknown(earliest, _) {
     exposure.says(spells, earliest, :unknown)
@@ -61,6 +61,52 @@ pub fn predicted(
   }
 
   claim if result is :unknown(_, some(latest)) { exposure.says(spells, latest, :inside) }
+
+  // Only calm and brushes come before the arrival.
+  claim every at, spell in spells {
+    if implies_calm(result, spell.first) {
+      spell.exposure is :outside or stays.cannot_count(spells, at, lasting)
+    }
+  }
+
+  // It's never later than an unknown spell, or than the start of a stay that's long enough.
+  claim every spell in spells {
+    if spell.exposure is :unknown
+        or (spell.exposure is :inside and spell.last - spell.first >= 1m * (lasting - 1)) {
+      not implies_calm(result, spell.first)
+    }
+  }
+
+  // No brush is given as an arrival, and a stay that counts is never given as unknown.
+  claim if result is :at(time) {
+    any at, spell in spells {
+      spell.first == time and stays.must_count(spells, at, lasting)
+    }
+  }
+
+  claim if result is :unknown(earliest, _) {
+    any at, spell in spells {
+      spell.first == earliest
+        and spell.exposure is not :outside
+        and not stays.must_count(spells, at, lasting)
+        and not stays.cannot_count(spells, at, lasting)
+    }
+  }
+
+  // An unknown arrival's latest time starts the first stay that counts.
+  claim if result is :unknown(_, latest) {
+    every at, spell in spells {
+      if stays.must_count(spells, at, lasting) { latest is some(time) and time <= spell.first }
+    }
+  }
+
+  claim if result is :unknown(_, some(latest)) {
+    any at, spell in spells {
+      spell.first == latest and stays.must_count(spells, at, lasting)
+    }
+  }
+
+  claim if lasting == 1 { result == of(spells) }
 
   of(stays.weighed(exposure.spells(forecast, town, strength), lasting))
 }

@@ -59,12 +59,14 @@ fn exposure_at(leg: Leg, minute: Minute, offset: Offset, strength: Strength) -> 
 pub data Spell { exposure: Exposure, first: Moment, last: Moment }
 
 // The spells are in order with no gap or overlap, from `first` up to but not including `end`.
+// Neighbors differ, so each spell is a whole run of minutes.
 pub spec fn is_timeline(spells: [Spell], first: Moment, end: Moment) -> Bool {
   if spells.is_empty() { return first == end }
   spells[0].first == first
     and spells[spells.size - 1].last + 1m == end
     and (every spell in spells { first <= spell.first <= spell.last < end })
     and (every at in 1..spells.size { spells[at].first == spells[at - 1].last + 1m })
+    and (every at in 1..spells.size { spells[at].exposure != spells[at - 1].exposure })
     and every at, spell in spells {
       every before in 0..at { spells[before].last < spell.first }
     }

@@ -59,6 +59,15 @@ pub fn winds(advisories: [Advisory], coast: [Town], strength: Strength, lasting:
     }
   }
 
+  // There are no other rows below the heading.
+  claim before unicode.format_table(rows, _) {
+    every at in 1..rows.size {
+      any storm in advisories.chunks_by(forecast => forecast.storm) {
+        any town in coast { wind_rows(storm, town, strength, lasting).has(rows[at]) }
+      }
+    }
+  }
+
   var rows: List<List<Text>> = [
     ["storm", "town", "adv", "{strength.knots} kt", "from (UTC)", "through"],
   ]
@@ -85,8 +94,30 @@ fn wind_rows(
   claim every forecast in storm {
     spells = exposure.spells(forecast, town, strength)
     every at, spell in spells {
-      if spell.exposure is not :outside and not stays.is_brush(spells, at, lasting) {
+      if spell.exposure is not :outside and not stays.cannot_count(spells, at, lasting) {
         result.has(spell_row(forecast, town, spell))
+      }
+    }
+  }
+
+  // An unknown spell is never left out, and nor is a stay that's long enough.
+  claim every forecast in storm {
+    every spell in exposure.spells(forecast, town, strength) {
+      if spell.exposure is :unknown
+          or (spell.exposure is :inside and spell.last - spell.first >= 1m * (lasting - 1)) {
+        result.has(spell_row(forecast, town, spell))
+      }
+    }
+  }
+
+  // There are no other rows, so no brush has one.
+  claim every row in result {
+    any forecast in storm {
+      spells = exposure.spells(forecast, town, strength)
+      any at, spell in spells {
+        spell.exposure is not :outside
+          and not stays.cannot_count(spells, at, lasting)
+          and row == spell_row(forecast, town, spell)
       }
     }
   }
