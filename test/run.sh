@@ -31,6 +31,10 @@ expect_text out 'The readers agree on every field of 4 advisories.'
 expect_exit 1 "$PROGRAM" shifts season.txt towns.csv
 expect_text out 'Tubou       002   2h46 earlier'
 
+grep -v Suva out > without_suva
+expect_exit 1 "$PROGRAM" shifts season.txt towns.csv --lasting 60
+cmp out without_suva
+
 expect_exit 1 "$PROGRAM" verify season.txt towns.csv
 expect_text out 'Labasa      001   0h56 too late  8h59'
 
