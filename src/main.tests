@@ -1105,3 +1105,105 @@ test "a missing file or command stops the run" with scenarios {
     expect run_command("").exit_code == 2
   })
 }
+
+const labasa = "Labasa,-16.43,179.38\n"
+
+fn goes_on(line: Int) -> Text {
+  "cyclone: line {line}: rejected: the advisory goes on after its =\n"
+}
+
+fn stray_text(line: Int) -> Text { "cyclone: line {line}: rejected: expected CYCLONE\n" }
+
+test "a stray = doesn't turn an unknown distance into calm" with scenarios {
+  text = """
+    CYCLONE 202607 001 2027010400
+    90000 13140 21794 {gales.replace("060", "000")}
+    90024 13180 21794 =
+    CYCLONE 202607 002 2027010406
+    90000 13148 21794=32/// 33///
+    90024 13188 21794 =
+    CYCLONE 202607 003 2027010412
+    90000 13152 21794
+    90024 13192 21794 =
+
+    """
+
+  stdout = """
+    storm   town    adv  shift    arrival of 34 kt (UTC)
+    202607  Labasa  003  unknown  unknown: possible from 2027-01-04 12:00
+
+    """
+
+  stderr = goes_on(5) + stray_text(5)
+  check_table("shifts", text, labasa, "", CommandResult { exit_code: 1, stdout, stderr })
+}
+
+test "both readers reject a cut advisory, which is no repeat of a sound copy" with scenarios {
+  text = """
+    CYCLONE 202607 001 2027010400
+    90000 13140 21794 {gales}
+    90024 13180 21794 =
+    CYCLONE 202607 002 2027010406
+    90000 13148 21794
+    =0024 13188 21794 =
+    CYCLONE 202607 003 2027010412
+    90000 13152 21794 = 31070
+    90024 13192 21794 =
+    CYCLONE 202607 003 2027010412
+    90000 13152 21794
+    90024 13192 21794 =
+
+    """
+
+  with_archive(text, () => {
+    expect run_command("compare archive") == CommandResult {
+      exit_code: 1,
+      stdout: "The readers agree on every field of 2 advisories.\n",
+      stderr: goes_on(6) + stray_text(6) + goes_on(8) + stray_text(8),
+    }
+  })
+}
+
+test "a cut advisory isn't flagged, and its warning has the line of the =" with scenarios {
+  with_archive(flagged_at(0).replace(" 90012", "\n=\n\n90012"), () => {
+    expect run_command("compare archive") == CommandResult {
+      exit_code: 1,
+      stdout: "The readers agree on every field of 0 advisories.\n",
+      stderr: goes_on(2) + stray_text(4),
+    }
+  })
+}
+
+test "any other text after an = leaves the advisory kept" with scenarios {
+  text = """
+    CYCLONE 202607 001 2027010400
+    90000 13140 21794 {gales}
+    90024 13180 21794 =
+    NNNN
+    CYCLONE 202607 002 2027010406
+    90000 13148 21794
+    90024 13188 21794 ==
+    CYCLONE 202607 003 2027010412
+    90000 13152 21794
+    90024 13192 21794 =
+    123
+    CYCLONE 202607 004 2027010418
+    90000 13161 21794
+    90024 13201 21794 =
+    90000 13170 21794
+    90024 13210 21794 =
+
+    """
+
+  stdout = """
+    storm   town    adv  shift       arrival of 34 kt (UTC)
+    202607  Labasa  001  first       2027-01-04 08:36
+    202607  Labasa  002  1h12 later  2027-01-04 09:48
+    202607  Labasa  003  3h36 later  2027-01-04 13:24
+    202607  Labasa  004  arrived     already inside
+
+    """
+
+  stderr = [4, 7, 11, 15].map(stray_text).join("")
+  check_table("shifts", text, labasa, "", CommandResult { exit_code: 1, stdout, stderr })
+}
