@@ -130,3 +130,63 @@ test "the readers agree on every slip of one character, and every truncation" {
     }
   }
 }
+
+// Returns the advisory as its own groups give it, with nothing restored.
+fn as_sent(forecast: Advisory) -> Advisory {
+  var sent = forecast
+  for edit point in sent.points {
+    for edit reach in point.winds {
+      if reach.is_restored { reach.distance = :unknown }
+    }
+  }
+
+  sent
+}
+
+// Puts an = before one byte of a sound archive, and then in that byte's place.
+fn check_stray_end(sound: [u8], at: Int) {
+  whole = stet_answer(sound).advisories.map(as_sent)
+  for rest in [sound[at..], sound[at + 1..]] {
+    text = concat([sound[..at], "=", rest])
+    decoded = stet_answer(text)
+    expect decoded.advisories.all(kept => whole.has(as_sent(kept)))
+    expect decoded.advisories.size >= whole.size - 1
+    expect decoded == OldReader.decode(text)
+  }
+}
+
+test "a stray = anywhere in the sample cuts no kept advisory, and costs at most one" {
+  for at in 0..sample.size { check_stray_end(sample, at) }
+}
+
+test "nor does a stray = in a drawn season cut a kept advisory" (steps: Steps, places: [u16; 4]) {
+  sound = OldReader.encode(season_of(steps)) + ['\n']
+  for place in places { check_stray_end(sound, Int(place) % sound.size) }
+}
+
+test "an advisory goes on just if its next group is 4 or 5 digits or slashes, and not 90000" {
+  coded = ["31080", "32///", "90012", "90001", "45678", "/////", "1080", "2///", "0000", "9000"]
+  other = [
+    "90000",
+    "123",
+    "///",
+    "202607",
+    "31////",
+    "NNNN",
+    "3x100",
+    "+1234",
+    "12.4",
+    "12:4",
+    "12\u{b2}",
+    "=",
+    "CYCLONE",
+  ]
+  for group in coded[..] + other[..] {
+    for (before, after) in [("", ""), (" ", "="), ("\r\n\n", " 31080")] {
+      text = "CYCLONE 202607 001 2027010400\n90000 13165 21792\n={before}{group}{after}"
+      decoded = stet_answer(text)
+      expect decoded.advisories.is_empty() == coded.has(group)
+      expect decoded == OldReader.decode(text)
+    }
+  }
+}
