@@ -33,3 +33,5 @@ So the advisory above starts at 16.5S 179.2E, where winds of 34 knots reach 120 
 
 ## What's rejected
 An advisory that breaks any of this is rejected whole, and reading goes on after its `=` or at the next `CYCLONE`. That includes one with no `=`, since the groups that were cut off would look unchanged, and one that gives a wind group twice in a point. Text between advisories is reported in the same way. If readable advisories share a storm and a number, they're all rejected.
+
+A stray `=` would cut groups off too. So an advisory that could otherwise be read is rejected, at the line of its `=`, when the next group is four or five characters, all digits or slashes, and isn't `90000`. It's damaged, so it doesn't count as a copy of a readable one. Any other text after the `=` leaves the advisory kept. Either way, that text is reported as well.

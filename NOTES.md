@@ -19,9 +19,10 @@ The ticket for `--lasting` doesn't mention unknown distances, so rule 1 decides 
 11. The summary counts every row of `verify`'s table exactly once for its town, and once for `all towns`.
 12. A stay that lasts at least `--lasting` minutes is never left out of `winds`, and no arrival is ever later than its start.
 13. Without `--lasting`, or with `--lasting 1`, no stay is passed over.
+14. One stray `=`, wherever it falls, never leaves an advisory kept with some of its groups cut off.
 
 ## Other rules
-- FORMAT.md is the center's code. It says what an omitted distance repeats, and that every readable copy of a repeated number is rejected.
+- FORMAT.md is the center's code. It says what an omitted distance repeats, when an advisory goes on after its `=`, and that every readable copy of a repeated number is rejected.
 - An unknown distance is never bounded. A town in that quarter is "unknown" however far away it is, even if it's beyond the known reach of a weaker wind.
 - Between two points, the latitude, the longitude and each reach change at an even pace. Nothing is forecast past the last point.
 - Two points exactly 180 degrees of longitude apart are joined eastward.

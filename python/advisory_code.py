@@ -116,9 +116,9 @@ def _encode_point(point, before):
 def decode(archive):
     """Returns the advisories in an archive's bytes by storm and number, and its rejections by line."""
     readable, rejections = [], []
-    for message in _messages(archive):
+    for message, next_group in _messages(archive):
         try:
-            readable.append((message[0][0], _read_advisory(message)))
+            readable.append((message[0][0], _read_advisory(message, next_group)))
         except Rejection as rejection:
             rejections.append(rejection)
 
@@ -141,17 +141,17 @@ def _lines(text):
 
 
 def _messages(archive):
-    """Yields each advisory, or run of stray text, as a list of (line number, group)."""
+    """Yields each advisory, or run of stray text, as a list of (line number, group), and the group after it."""
     text = archive.removeprefix(b"\xef\xbb\xbf").decode("latin-1")
     message = []
     for number, line in enumerate(_lines(text), 1):
         for group in re.findall(r"=|[^= \t]+", line):
             if message and (group == "CYCLONE" or message[-1][1] == "="):
-                yield message
+                yield message, group
                 message = []
             message.append((number, group))
     if message:
-        yield message
+        yield message, ""
 
 
 class _Groups:
@@ -175,7 +175,7 @@ class _Groups:
             raise Rejection(self.line, problem)
 
 
-def _read_advisory(message):
+def _read_advisory(message, next_group):
     groups = _Groups(message)
     groups.take("CYCLONE", "no_start")
     groups.check(message[-1][1] == "=", "no_end")
@@ -190,6 +190,8 @@ def _read_advisory(message):
     points = [_read_point(groups, None)]
     while groups.peek() != "=":
         points.append(_read_point(groups, points[-1].hour))
+    if re.fullmatch(r"(?!90000)[0-9/]{4,5}", next_group):
+        raise Rejection(message[-1][0], "early_end")
     return Advisory(storm, number, issued, points)
 
 

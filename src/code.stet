@@ -8,6 +8,7 @@ import ./advisory {
 pub table Problem   | message: Str {
   no_start          | "expected CYCLONE"
   no_end            | "the advisory has no closing ="
+  early_end         | "the advisory goes on after its ="
   bad_storm         | "expected a storm, as yyyyss"
   bad_number        | "expected an advisory number, from 001 to 999"
   bad_time          | "expected a time, as yyyymmddhh"
@@ -24,8 +25,8 @@ pub data Rejection { line: Int, problem: Problem }
 
 type Group { line: Int, text: [u8] }
 
-// The groups of one advisory, or of a run of stray text.
-pub type Message { groups: List<Group> } where groups.size > 0
+// The groups of one advisory, or of a run of stray text, and the group that comes after them.
+pub type Message { groups: List<Group>, next_group: [u8]? } where groups.size > 0
 
 pub fn Message.line(self) -> Int { @groups[0].line }
 
@@ -49,14 +50,14 @@ pub fn messages(archive: [u8]) -> List<Message> {
 
     if not blank.has(byte) {
       if groups.last() is some(last) and (text == "CYCLONE" or last.text == "=") {
-        found.push(Message { groups: replace(edit groups, []) })
+        found.push(Message { groups: replace(edit groups, []), next_group: text })
       }
 
       groups.push(Group { line, text })
     }
   }
 
-  if not groups.is_empty() { found.push(Message { groups }) }
+  if not groups.is_empty() { found.push(Message { groups, next_group: none }) }
   found
 }
 
@@ -71,8 +72,9 @@ pub fn Message.read(self) -> Advisory {
   // Groups that were cut off are never taken as unchanged.
   claim if succeeds { @groups[@groups.size - 1].text == "=" }
 
+  end = @groups[@groups.size - 1]
   if @groups[0].text != "CYCLONE" { fail Rejection { line: @line(), problem: :no_start } }
-  if @groups[@groups.size - 1].text != "=" { fail Rejection { line: @line(), problem: :no_end } }
+  if end.text != "=" { fail Rejection { line: @line(), problem: :no_end } }
 
   var reader = Reader { rest: @groups[1..], line: @line() }
   storm = read_storm(reader.next()) else fail reader.rejection(:bad_storm)
@@ -80,7 +82,17 @@ pub fn Message.read(self) -> Advisory {
   issued = read_time(reader.next()) else fail reader.rejection(:bad_time)
   var points: List<Point> = [reader.point(none)]
   while reader.peek() != "=" { points.push(reader.point(points.last()?.hour)) }
+  if @next_group is some(next) and could_go_on_with(next) {
+    fail Rejection { line: end.line, problem: :early_end }
+  }
+
   Advisory { storm, number, issued, points }
+}
+
+// A point's groups have five characters, or four if a stray = took the first one's place. 90000
+// can only begin another advisory's points.
+fn could_go_on_with(group: [u8]) -> Bool {
+  4 <= group.size <= 5 and group.all(byte => byte is '0'..='9' | '/') and group != "90000"
 }
 
 // `rest` ends with "=", which no field accepts, so reading stops before the groups run out.
