@@ -1207,3 +1207,43 @@ test "any other text after an = leaves the advisory kept" with scenarios {
   stderr = [4, 7, 11, 15].map(stray_text).join("")
   check_table("shifts", text, labasa, "", CommandResult { exit_code: 1, stdout, stderr })
 }
+
+const before_labasa = "CYCLONE 202607 001 2027010400 90000 13140 21794 {gales} 90024 13180 21794 ="
+
+fn missing(numbers: Str) -> Text { "cyclone: storm 202607 {numbers}: missing\n" }
+
+test "a lost advisory doesn't pass as a clean run" with scenarios {
+  text = """
+    {before_labasa}
+    CYCLONE 202607 003 2027010412 90000 13152 21794 90024 13192 21794 =
+    """
+
+  stdout = """
+    storm   town    adv  shift    arrival of 34 kt (UTC)
+    202607  Labasa  001  first    2027-01-04 08:36
+    202607  Labasa  003  unknown  unknown: possible from 2027-01-04 12:00
+
+    """
+
+  stderr = missing("advisory 002")
+  check_table("shifts", text, labasa, "", CommandResult { exit_code: 1, stdout, stderr })
+}
+
+test "a mistyped storm number doesn't start a new storm in silence" with scenarios {
+  text = """
+    {before_labasa}
+    CYCLONE 202607 002 2027010406 90000 13148 21794 90024 13188 21794 =
+    CYCLONE 202670 003 2027010412 90000 13152 21794 {gales} 90024 13192 21794 =
+    """
+
+  stdout = """
+    storm   town    adv  verdict      lead  predicted 34 kt (UTC)  actual (UTC)
+    202607  Labasa  001  not covered  -     2027-01-04 08:36       none
+    202607  Labasa  002  not covered  -     2027-01-04 09:48       none
+    202670  Labasa  003  not covered  -     2027-01-04 13:24       none
+
+    """
+
+  stderr = "cyclone: storm 202670 advisories 001 to 002: missing\n"
+  check_verify(text, labasa, "", CommandResult { exit_code: 1, stdout, stderr })
+}
