@@ -10,6 +10,7 @@ import ./compare
 import ./dates
 import ./exposure
 import ./flags { Inversion }
+import ./gaps
 import ./old_reader { Answer, OldReader }
 import ./record
 import ./stays { Lasting }
@@ -211,6 +212,11 @@ fn run(command: Command) -> Report {
   // Nor is it clean if a storm's dates run backward.
   claim if succeeds and result.is_clean {
     every archive.decode(_) returned decoded { dates.are_in_order(decoded.advisories) }
+  }
+
+  // Nor if a storm has lost an advisory.
+  claim if succeeds and result.is_clean {
+    every archive.decode(_) returned decoded { gaps.are_complete(decoded.advisories) }
   }
 
   claim if succeeds and result.is_clean and command is :compare(_) {

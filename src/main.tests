@@ -1247,3 +1247,54 @@ test "a mistyped storm number doesn't start a new storm in silence" with scenari
   stderr = "cyclone: storm 202670 advisories 001 to 002: missing\n"
   check_verify(text, labasa, "", CommandResult { exit_code: 1, stdout, stderr })
 }
+
+// Returns the warnings for a storm that has kept advisories with just these numbers.
+fn due_for_numbers(storm: Int, kept: [Int]) -> Text {
+  var stderr = ""
+  for run in List.filled_by(kept.max() else 0, at => at + 1).chunks_by(number => kept.has(number)) {
+    if kept.has(run[0]) { continue }
+    (first, last) = (run[0].zero_pad(3), run[run.size - 1].zero_pad(3))
+    numbers = if run.size == 1 { "advisory {first}" } else { "advisories {first} to {last}" }
+    stderr.add("cyclone: storm {storm.zero_pad(6)} {numbers}: missing\n")
+  }
+
+  stderr
+}
+
+table Asked | line: Str {
+  decode    | "decode archive"
+  compare   | "compare archive"
+  winds     | "winds archive towns"
+  shifts    | "shifts archive towns"
+  verify    | "verify archive towns"
+  summary   | "verify archive towns --summary"
+}
+
+test "every command warns once of each run of missing numbers, and then exits with 1" (
+  storms: [[Outlook; 7]; 3],
+  has_rejections: Bool,
+  asked: Asked,
+) with scenarios {
+  var messages = List<Text>(), stderr = ""
+  for storm, outlooks in storms {
+    var kept = List<Int>()
+    for at, outlook in outlooks {
+      number = at + 1
+      is_sound = outlook is not (:damaged | :repeated | :missing)
+      if is_sound { kept.push(number) }
+      if is_sound or has_rejections {
+        heading = "CYCLONE 00000{storm} 00{number} 2027010100"
+        messages.push("{heading} {outlook.points} =\n".repeat(outlook.copies))
+      }
+    }
+
+    stderr += due_for_numbers(storm, kept)
+  }
+
+  with_archive(messages.reversed().join(""), () => {
+    ran = run_command(asked.line)
+    expect ran.stderr.lines().filter(line => not line.contains("rejected")) == stderr.lines()
+    expect ran.exit_code == if ran.stderr.is_empty() { 0 } else { 1 }
+    expect not ran.stdout.is_empty()
+  })
+}
