@@ -20,6 +20,7 @@ The ticket for `--lasting` doesn't mention unknown distances, so rule 1 decides 
 12. A stay that lasts at least `--lasting` minutes is never left out of `winds`, and no arrival is ever later than its start.
 13. Without `--lasting`, or with `--lasting 1`, no stay is passed over.
 14. One stray `=`, wherever it falls, never leaves an advisory kept with some of its groups cut off.
+15. A run only exits with 0 if every storm's advisories run from 001 with no gap.
 
 ## Other rules
 - FORMAT.md is the center's code. It says what an omitted distance repeats, when an advisory goes on after its `=`, and that every readable copy of a repeated number is rejected.

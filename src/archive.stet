@@ -10,7 +10,7 @@ spec fn sorts_before(a: Advisory, b: Advisory) -> Bool {
   a.storm < b.storm or (a.storm == b.storm and a.number < b.number)
 }
 
-spec fn is_in_order(advisories: [Advisory]) -> Bool {
+pub spec fn is_in_order(advisories: [Advisory]) -> Bool {
   every at, forecast in advisories {
     every before in 0..at { sorts_before(advisories[before], forecast) }
   }

@@ -10,7 +10,7 @@ import ./compare
 import ./dates
 import ./exposure
 import ./flags { Inversion }
-import ./gaps
+import ./gaps { Gap }
 import ./old_reader { Answer, OldReader }
 import ./record
 import ./stays { Lasting }
@@ -114,19 +114,29 @@ fn date_warnings(kept: [Advisory]) -> List<Text> {
   lines
 }
 
+fn gap_warning(gap: Gap) -> Text {
+  (first, last) = (gap.first.zero_pad(3), gap.last.zero_pad(3))
+  numbers = if gap.first == gap.last { "advisory {first}" } else { "advisories {first} to {last}" }
+  "cyclone: storm {gap.storm.zero_pad(6)} {numbers}: missing"
+}
+
 fn warnings(decoded: Archive) -> List<Text> {
   claim every rejection in decoded.rejections { result.has(rejection_warning(rejection)) }
   claim every forecast in decoded.advisories + decoded.copies {
     every point in forecast.points { warns_of(result, forecast, point) }
   }
 
+  claim every gap in gaps.find(decoded.advisories) { result.has(gap_warning(gap)) }
   claim warns_of_dates(result, decoded.advisories)
   claim result.is_empty()
     == (decoded.rejections.is_empty()
+      and gaps.find(decoded.advisories).is_empty()
       and dates.are_in_order(decoded.advisories)
       and not (decoded.advisories + decoded.copies).any(flags.is_flagged))
 
-  var lines = decoded.rejections.map(rejection_warning) + date_warnings(decoded.advisories)
+  var lines = decoded.rejections.map(rejection_warning)
+    + gaps.find(decoded.advisories).map(gap_warning)
+    + date_warnings(decoded.advisories)
   readable = decoded.advisories + decoded.copies
   for done, forecast in readable {
     invariant every earlier in readable[..done] {

@@ -9,7 +9,7 @@ fn with_archive(text: Str, scene: fn()) {
 }
 
 const short = """
-  CYCLONE 202607 012 2027010418
+  CYCLONE 202607 001 2027010418
   90000 13165 21792 31120 32150 33/// 34080 51040 52050 53030 54000
   90012 15172 21789 31140 =
 
@@ -17,8 +17,8 @@ const short = """
 
 const short_decoded = """
   storm   adv  time (UTC)        hour    lat     lon  34NE  34SE  34SW  34NW  50NE  50SE  50SW  50NW  64NE  64SE  64SW  64NW
-  202607  012  2027-01-04 18:00     0  16.5S  179.2E   120   150     ?    80    40    50    30     0    *?    *?    *?    *?
-  202607  012  2027-01-05 06:00    12  17.2S  178.9W   140  *150    *?   *80   *40   *50   *30    *0    *?    *?    *?    *?
+  202607  001  2027-01-04 18:00     0  16.5S  179.2E   120   150     ?    80    40    50    30     0    *?    *?    *?    *?
+  202607  001  2027-01-05 06:00    12  17.2S  178.9W   140  *150    *?   *80   *40   *50   *30    *0    *?    *?    *?    *?
 
   """
 
@@ -29,7 +29,7 @@ test "decode tells given, restored, calm and unknown distances apart" with scena
 }
 
 test "a damaged advisory is reported, and the rest are still read" with scenarios {
-  with_archive("CYCLONE 202607 011 20270\n{short}", () => {
+  with_archive("CYCLONE 202607 002 20270\n{short}", () => {
     expect run_command("decode archive") == CommandResult {
       exit_code: 1,
       stdout: short_decoded,
@@ -222,8 +222,8 @@ SlashesAsCalm is OldReader {
 test "compare shows where the readers differ" with scenarios, OldReader = SlashesAsCalm {} {
   stdout = """
     place                               field  Stet  Python
-    storm 202607 advisory 012, hour 0   34SW   ?     0
-    storm 202607 advisory 012, hour 12  34SW   *?    *0
+    storm 202607 advisory 001, hour 0   34SW   ?     0
+    storm 202607 advisory 001, hour 12  34SW   *?    *0
 
     """
 
@@ -436,7 +436,8 @@ test "winds that are still to come haven't ended, even across a gap" with scenar
 
     """
 
-  stderr = "cyclone: storm 202607 advisory 003: misdated: 2027-01-04 00:00 is before advisory 001's 2027-01-04 12:00\n"
+  stderr = missing("advisory 002")
+    + "cyclone: storm 202607 advisory 003: misdated: 2027-01-04 00:00 is before advisory 001's 2027-01-04 12:00\n"
   with_archive(text, () => {
     write_file("towns", moala_and_apia)
     expect run_command("shifts archive towns") == CommandResult { exit_code: 1, stdout, stderr }
@@ -506,7 +507,7 @@ fn due_for_dates(storm: Int, kept: [Dated]) -> (Text, List<(Text, Bool)>) {
 test "dates that run backward are warned of, and mask just the shifts that they touch" (
   storms: [[(FewHours, Outlook); 8]; 2],
 ) with scenarios {
-  var messages = List<Text>(), stderr = "", rows = List<(Text, Bool)>()
+  var messages = List<Text>(), lost = "", stderr = "", rows = List<(Text, Bool)>()
   for index, drawn in storms {
     storm = 202601 + index
     var kept = List<Dated>()
@@ -521,6 +522,7 @@ test "dates that run backward are warned of, and mask just the shifts that they 
     }
 
     (due_warnings, due_rows) = due_for_dates(storm, kept)
+    lost += due_for_numbers(storm, kept.map(dated => dated.number))
     stderr += due_warnings
     rows += due_rows
   }
@@ -528,7 +530,8 @@ test "dates that run backward are warned of, and mask just the shifts that they 
   with_archive(messages.reversed().join(""), () => {
     write_file("towns", on_the_line)
     ran = run_command("shifts archive towns")
-    expect ran.stderr.lines().filter(line => not line.contains("rejected")) == stderr.lines()
+    expect ran.stderr.lines().filter(line => not line.contains("rejected"))
+      == (lost + stderr).lines()
     expect ran.stdout.lines()[1..].map(row => (copy row[..17], row.contains("misdated"))) == rows
     expect ran.exit_code == if ran.stderr.is_empty() { 0 } else { 1 }
   })
@@ -602,7 +605,7 @@ test "a rejected advisory leaves a gap in the record, which doesn't hide a miss"
 
     """
 
-  stderr = "cyclone: line 3: rejected: expected a longitude, as 2oooo\n"
+  stderr = "cyclone: line 3: rejected: expected a longitude, as 2oooo\n{missing("advisory 003")}"
   check_verify(text, "Near,0.1,161.3\nNext,0.1,163.1\nFar,40,100\n", "", CommandResult {
     exit_code: 1,
     stdout,
@@ -1134,7 +1137,7 @@ test "a stray = doesn't turn an unknown distance into calm" with scenarios {
 
     """
 
-  stderr = goes_on(5) + stray_text(5)
+  stderr = goes_on(5) + stray_text(5) + missing("advisory 002")
   check_table("shifts", text, labasa, "", CommandResult { exit_code: 1, stdout, stderr })
 }
 
@@ -1159,7 +1162,7 @@ test "both readers reject a cut advisory, which is no repeat of a sound copy" wi
     expect run_command("compare archive") == CommandResult {
       exit_code: 1,
       stdout: "The readers agree on every field of 2 advisories.\n",
-      stderr: goes_on(6) + stray_text(6) + goes_on(8) + stray_text(8),
+      stderr: goes_on(6) + stray_text(6) + goes_on(8) + stray_text(8) + missing("advisory 002"),
     }
   })
 }

@@ -64,8 +64,11 @@ def longest_storms():
             yield Advisory(storm, number, issued, points)
 
 
-def run(*arguments):
-    return subprocess.check_output([os.environ["PROGRAM"], *arguments], text=True).splitlines()
+def run(command, file, *arguments):
+    ran = subprocess.run([os.environ["PROGRAM"], command, file, *arguments], capture_output=True, text=True)
+    due = (1, "cyclone: storm 999999 advisories 001 to 998: missing\n") if file == "longest.txt" else (0, "")
+    assert (ran.returncode, ran.stderr) == due, (command, file, ran.returncode, ran.stderr)
+    return ran.stdout.splitlines()
 
 
 def timed_rows(*arguments):
