@@ -1301,3 +1301,59 @@ test "every command warns once of each run of missing numbers, and then exits wi
     expect not ran.stdout.is_empty()
   })
 }
+
+const toward_labasa = """
+  {before_labasa}
+  CYCLONE 202607 002 2027010406 90000 13148 21794 90024 13188 21794 =
+  """
+
+test "a row of empty cells is blank, however many it has" with scenarios {
+  places = """
+    name,latitude,longitude,note
+    Labasa,-16.43,179.38,x
+    ,,
+    ""
+    ,"",,,,
+    Savusavu,-16.78,179.33,
+    ,
+    """
+
+  stdout = """
+    storm   town      adv  shift       arrival of 34 kt (UTC)
+    202607  Labasa    001  first       2027-01-04 08:36
+    202607  Labasa    002  1h12 later  2027-01-04 09:48
+    202607  Savusavu  001  first       2027-01-04 10:42
+    202607  Savusavu  002  1h12 later  2027-01-04 11:54
+
+    """
+
+  with_archive(toward_labasa, () => {
+    write_file("towns", places)
+    expect run_command("shifts archive towns") == CommandResult { stdout }
+  })
+}
+
+test "the heading is the first row that isn't blank" with scenarios {
+  stdout = """
+    storm   town    adv  shift       arrival of 34 kt (UTC)
+    202607  Labasa  001  first       2027-01-04 08:36
+    202607  Labasa  002  1h12 later  2027-01-04 09:48
+
+    """
+
+  with_archive(toward_labasa, () => {
+    write_file(
+      "towns",
+      "\u{feff},,\r\n\r\n,\r\nname,latitude,longitude\r\nLabasa,-16.43,179.38\r\n",
+    )
+    expect run_command("shifts archive towns") == CommandResult { stdout }
+  })
+}
+
+test "blank rows still count in line numbers" with scenarios {
+  with_archive(toward_labasa, () => {
+    write_file("towns", ",,\nname,latitude,longitude\n,\n{labasa}Savusavu,,\n")
+    ran = run_command("winds archive towns")
+    expect (ran.exit_code, ran.stdout) == (2, "") and ran.stderr.ends_with("on line 5\"\n")
+  })
+}
