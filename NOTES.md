@@ -21,6 +21,7 @@ The ticket for `--lasting` doesn't mention unknown distances, so rule 1 decides 
 13. Without `--lasting`, or with `--lasting 1`, no stay is passed over.
 14. One stray `=`, wherever it falls, never leaves an advisory kept with some of its groups cut off.
 15. A run only exits with 0 if every storm's advisories run from 001 with no gap.
+16. Blank rows in the towns never change the table or the exit code.
 
 ## Other rules
 - FORMAT.md is the center's code. It says what an omitted distance repeats, when an advisory goes on after its `=`, and that every readable copy of a repeated number is rejected.
@@ -39,7 +40,7 @@ The ticket for `--lasting` doesn't mention unknown distances, so rule 1 decides 
 - `--lasting` is a whole number from 1 to 1440. Only `winds` and `shifts` take it, so `verify` judges every minute.
 - Dates are compared between a storm's kept advisories, by number, even across a gap. Equal times are in order, and rejected advisories play no part. An advisory in doubt is still kept, restored from and flagged, and has the same rows and arrivals.
 - One bad row in the towns stops the run. Towns are listed in the file's order, and two may share a name.
-- A row of empty cells in the towns, such as `,,`, is blank. A line of spaces is a bad row.
+- A row of the towns whose cells are all empty, quoted or not, is blank, however many it has. One with a space in it isn't. The heading is the first row that isn't blank, and blank rows count in line numbers.
 - A cell in the towns spans lines if its quote is still open at the end of its line, or at a lone carriage return. The first one is reported ahead of any other bad row, unless a misplaced quote or carriage return comes before it.
 - `compare` matches advisories by storm and number. If an advisory or a rejection that both readers have is repeated or out of order in one, a single last row says so, whatever else differs.
 - A storm's record is the hour-0 points of its kept advisories, restored distances included, from the first one's time through the last's. A storm with any misdated advisory has no record.

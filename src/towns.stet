@@ -14,7 +14,18 @@ pub data OpenCell { line: Int }
 
 pub fn decode(text: Str) -> List<Town> {
   if first_open_cell(text) is some(cell) { fail cell }
-  csv.decode<Town>(text, ',', csv.RecordOptions { trim_cells: true })
+  csv.decode<Town>(with_blank_rows_emptied(text), ',', csv.RecordOptions { trim_cells: true })
+}
+
+// `csv.decode` skips an empty line wherever it is, and still counts it. No cell may span lines
+// here.
+fn with_blank_rows_emptied(text: Str) -> Text {
+  mark = if text.starts_with("\u{feff}") { "\u{feff}" } else { "" }
+  rows =
+    text.lines().map(row => if row.split(',').all(cell => cell is "" | `""`) { "" } else { row })
+
+  // With just a line feed after it, a stray carriage return would become part of the line end.
+  mark + rows.join("\r\n")
 }
 
 // CSV lets a quoted cell run on past the end of its line, where it would swallow the next towns.
