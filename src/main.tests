@@ -1,4 +1,5 @@
 // These tests run the real main on a simulated machine.
+import sim
 import server/scenarios { CommandResult, run_command, write_file }
 import ./advisory { Advisory }
 
@@ -236,6 +237,25 @@ test "a failure in Python isn't agreement" with scenarios, OldReader = SlashesAs
   with_archive("", () => {
     expect run_command("compare archive")
       == CommandResult { exit_code: 2, stderr: "cyclone: the Python reader failed: IndexError\n" }
+  })
+}
+
+// A call panics like this however the reader's process dies.
+type Dying {}
+
+Dying is OldReader {
+  fn decode(self, _text: [u8]) -> Answer { panic("the process ended") }
+  fn encode(self, _advisories: [Advisory]) -> List<u8> { panic("the process ended") }
+}
+
+test "a reader that dies leaves the warnings, a message and no table"
+    with scenarios, OldReader = Dying {} {
+  sim.allow_panics(1)
+  with_archive(season, () => {
+    ran = run_command("compare archive")
+    expect (ran.exit_code, ran.stdout) == (2, "")
+    expect ran.stderr.starts_with(season_flag)
+    expect ran.stderr.contains("cyclone: the Python reader failed: ")
   })
 }
 
