@@ -232,7 +232,7 @@ fn run(command: Command) -> Report {
   claim if succeeds and result.is_clean and command is :compare(_) {
     any archive.decode(text) returned ours {
       any OldReader.decode(same_text) returned theirs {
-        same_text == text and theirs == Answer.of(ours)
+        same_text == text and theirs is :ok(answer) and answer == Answer.of(ours)
       }
     }
   }
@@ -265,7 +265,7 @@ fn run(command: Command) -> Report {
   table = match command {
     :decode(_) => tables.decoded(decoded.advisories)
     :compare(_) => {
-      differences = compare.differences(Answer.of(decoded), OldReader.decode(text))
+      differences = compare.differences(Answer.of(decoded), old_reader.decode(text))
       if not differences.is_empty() { is_clean = false }
       tables.compared(decoded.advisories.size, differences)
     }

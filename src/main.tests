@@ -212,9 +212,9 @@ test "both readers give a rejection's line, whatever the lines end in" with scen
 type SlashesAsCalm {}
 
 SlashesAsCalm is OldReader {
-  fn decode(self, text: [u8]) -> Answer fails glue.LibraryError {
-    if text.is_empty() { fail glue.LibraryError { message: "IndexError" } }
-    Answer.of(archive.decode(text.replace("///", "000")))
+  fn decode(self, text: [u8]) -> OldReader.decode {
+    if text.is_empty() { return :failed(glue.LibraryError { message: "IndexError" }) }
+    :ok(Answer.of(archive.decode(text.replace("///", "000"))))
   }
 
   fn encode(self, _advisories: [Advisory]) -> List<u8> { panic("no command encodes") }
@@ -244,7 +244,7 @@ test "a failure in Python isn't agreement" with scenarios, OldReader = SlashesAs
 type Dying {}
 
 Dying is OldReader {
-  fn decode(self, _text: [u8]) -> Answer { panic("the process ended") }
+  fn decode(self, _text: [u8]) -> OldReader.decode { panic("the process ended") }
   fn encode(self, _advisories: [Advisory]) -> List<u8> { panic("the process ended") }
 }
 

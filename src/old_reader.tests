@@ -52,7 +52,7 @@ test "what Python encodes, both readers decode" (steps: Steps) {
   text = OldReader.encode(season.reversed())
   decoded = stet_answer(text)
   expect decoded.advisories.map(meaning) == season.map(meaning)
-  expect decoded == OldReader.decode(text)
+  expect decoded == decode(text)
 }
 
 // With two storms and four numbers, advisories often follow, repeat or skip one another.
@@ -76,7 +76,7 @@ test "the readers agree on repeated, missing and damaged advisories" (
     text.add("90000 11150 21400 {first.text} 90012 11150 21400 {second.text} =\n")
   }
 
-  expect stet_answer(text) == OldReader.decode(text)
+  expect stet_answer(text) == decode(text)
 }
 
 table Piece       | text: Str {
@@ -98,7 +98,7 @@ test "both readers count lines by any mix of line ends" (pieces: List<Piece>) {
   }
 
   expect stet_answer(text).rejections.map(rejection => rejection.line) == lines
-  expect OldReader.decode(text).rejections.map(rejection => rejection.line) == lines
+  expect decode(text).rejections.map(rejection => rejection.line) == lines
 }
 
 const sample: [u8] = embed "../sample/season.txt"
@@ -112,7 +112,7 @@ test "the readers agree on an archive with any bytes changed or removed" (
     if replacement is some(byte) { text[at] = byte } else { _ = text.remove(at) }
   }
 
-  expect stet_answer(text) == OldReader.decode(text)
+  expect stet_answer(text) == decode(text)
 }
 
 test "the readers agree on every slip of one character, and every truncation" {
@@ -122,11 +122,11 @@ test "the readers agree on every slip of one character, and every truncation" {
     """
 
   for at in 0..good.size {
-    expect stet_answer(good.bytes[..at]) == OldReader.decode(good.bytes[..at])
+    expect stet_answer(good.bytes[..at]) == decode(good.bytes[..at])
     for byte in concat(["0123456789/=+-_ \t\r\n\x0b\x0c\0", [0x85, 0xa0, 0xb2]]) {
       var text = copy good.bytes
       text[at] = byte
-      expect stet_answer(text) == OldReader.decode(text)
+      expect stet_answer(text) == decode(text)
     }
   }
 }
@@ -151,7 +151,7 @@ fn check_stray_end(sound: [u8], at: Int) {
     decoded = stet_answer(text)
     expect decoded.advisories.all(kept => whole.has(as_sent(kept)))
     expect decoded.advisories.size >= whole.size - 1
-    expect decoded == OldReader.decode(text)
+    expect decoded == decode(text)
   }
 }
 
@@ -186,7 +186,7 @@ test "an advisory goes on just if its next group is 4 or 5 digits or slashes, an
       text = "CYCLONE 202607 001 2027010400\n90000 13165 21792\n={before}{group}{after}"
       decoded = stet_answer(text)
       expect decoded.advisories.is_empty() == coded.has(group)
-      expect decoded == OldReader.decode(text)
+      expect decoded == decode(text)
     }
   }
 }
