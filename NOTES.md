@@ -1,9 +1,7 @@
 # Notes
 
 ## Open questions
-The ticket for `--lasting` doesn't mention unknown distances, so rule 1 decides both of these for now.
-- Is a short stay a brush if it borders on unknown minutes? By the ticket's words it is, but that takes those minutes for calm. So it's kept wherever they could make it count, and the arrival is unknown.
-- Should unknown minutes that are too few to hold a stay that counts still make an arrival unknown? They do, as they did before. The other choice is to pass over them, which could print `none` or `dropped` for a forecast with an unknown distance.
+- Should `compare` fail if the Python process is killed while it's idle, before it's been given the archive? The runtime says so and starts another, which reads the whole archive, so `compare` prints a true table. A death while it starts or decodes gives exit code 2.
 
 ## Rules that must always hold
 1. An unknown distance is never treated as calm weather. This speaks of whole minutes, which is when a town is looked at.
@@ -30,12 +28,12 @@ The ticket for `--lasting` doesn't mention unknown distances, so rule 1 decides 
 - Two points exactly 180 degrees of longitude apart are joined eastward.
 - A distance that's unknown at a point is unknown all the way to the points on either side, though not at them.
 - A town's distance and quarter go by the great circle from the center, on a sphere. It's inside when it's nearer than the reach.
-- A town on the line between two quarters is in both, and one at the center is in all four. Inside wins over unknown, and unknown over outside.
+- A town on the line between two quarters is in both, and one at the center is in all four. Off the equator, a town at the center's latitude isn't on a line. Inside wins over unknown, and unknown over outside.
 - A town inside a stronger wind is inside the weaker ones too, whatever their distances say. A stronger wind's unknown distance casts no doubt on a weaker one's known distance.
 - Flags compare known distances, restored ones included, in the same quarter of the same point. Equal reaches aren't flagged. A flagged advisory is still used. A damaged one is only rejected, since none of its groups can be trusted.
 - A shift is measured from the storm's previous advisory that could be read, even across a gap in the numbers. Only the first arrival in a forecast counts.
 - A stay is an unbroken run of minutes inside the winds, within one forecast, and its length includes its first and last minutes. It counts if it lasts at least `--lasting` minutes, or includes the forecast's first or last minute. Stays are never added together.
-- Any other stay is a brush, unless it would count if the town were inside at every unknown minute. Then it's in doubt. `winds` leaves out only the brushes, so a stay in doubt and an unknown spell of any length keep their rows.
+- Any other stay is a brush, unless it would count if the town were inside at every unknown minute. Then it's in doubt, and is kept. An unknown spell is never passed over, however short it is. So `winds` leaves out only the brushes.
 - In `shifts`, the arrival is the start of the first stay that counts. It's unknown if an unknown spell or a stay in doubt comes first, and then runs from that one's start to the start of the first stay that counts, if there is one.
 - `--lasting` is a whole number from 1 to 1440. Only `winds` and `shifts` take it, so `verify` judges every minute.
 - Dates are compared between a storm's kept advisories, by number, even across a gap. Equal times are in order, and rejected advisories play no part. An advisory in doubt is still kept, restored from and flagged, and has the same rows and arrivals.

@@ -1,5 +1,7 @@
 # Reviews
 
+The three bugs below have since been fixed, as have questions 10 and 13. The owner settled the other twelve questions as they're built.
+
 ## 2027-01-09, at 2dde748
 One small bug, which stops the run with a message. I saw no wrong table and no panic.
 
