@@ -1,8 +1,5 @@
 # Notes
 
-## Open questions
-- Should `compare` fail if the Python process is killed while it's idle, before it's been given the archive? The runtime says so and starts another, which reads the whole archive, so `compare` prints a true table. A death while it starts or decodes gives exit code 2.
-
 ## Rules that must always hold
 1. An unknown distance is never treated as calm weather. This speaks of whole minutes, which is when a town is looked at.
 2. An advisory whose stronger winds reach farther than its weaker winds is always flagged.
