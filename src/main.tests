@@ -1,12 +1,19 @@
 // These tests run the real main on a simulated machine.
 import sim
-import server/scenarios { CommandResult, run_command, write_file }
+import server/scenarios { CommandResult }
 import ./advisory { Advisory }
 
-const coast = "name,latitude,longitude\nNuku'alofa,-21.14,-175.20\nPort Vila,-17.73,168.32\n"
+const heading = "name,latitude,longitude\n"
+const coast = "{heading}Nuku'alofa,-21.14,-175.20\nPort Vila,-17.73,168.32\n"
 
-fn with_archive(text: Str, scene: fn()) {
-  scenarios.run(main, autostart: false, files: [("archive", text), ("towns", coast)], scene)
+// Runs one command line on a new machine, whose files `archive` and `towns` hold these texts.
+fn run_on(line: Str, advisories: Str, places: Str = coast) -> CommandResult {
+  var ran = CommandResult {}
+  scenarios.run(main, autostart: false, files: [("archive", advisories), ("towns", places)], () => {
+    ran = scenarios.run_command(line)
+  })
+
+  ran
 }
 
 const short = """
@@ -24,19 +31,16 @@ const short_decoded = """
   """
 
 test "decode tells given, restored, calm and unknown distances apart" with scenarios {
-  with_archive(short, () => {
-    expect run_command("decode archive") == CommandResult { stdout: short_decoded }
-  })
+  expect run_on("decode archive", short) == CommandResult { stdout: short_decoded }
 }
 
 test "a damaged advisory is reported, and the rest are still read" with scenarios {
-  with_archive("CYCLONE 202607 002 20270\n{short}", () => {
-    expect run_command("decode archive") == CommandResult {
-      exit_code: 1,
-      stdout: short_decoded,
-      stderr: "cyclone: line 1: rejected: the advisory has no closing =\n",
-    }
-  })
+  text = "CYCLONE 202607 002 20270\n{short}"
+  expect run_on("decode archive", text) == CommandResult {
+    exit_code: 1,
+    stdout: short_decoded,
+    stderr: "cyclone: line 1: rejected: the advisory has no closing =\n",
+  }
 }
 
 const season: Str = embed "../sample/season.txt"
@@ -45,14 +49,12 @@ const season_flag =
   "cyclone: storm 202607 advisory 003, hour 24, SE: flagged: 64 kt reaches farther than 50 kt\n"
 
 test "a flagged advisory is warned of, and marked in the table" with scenarios {
-  with_archive(season, () => {
-    ran = run_command(
-      each("decode archive", "winds archive towns", "shifts archive towns", "verify archive towns")
-    )
-    expect ran.exit_code == 1 and ran.stderr == season_flag
-    expect ran.stdout.contains(" 003! ")
-    expect ran.stdout.lines().all(row => row.contains("!") == row.contains(" 003"))
-  })
+  command =
+    each("decode archive", "winds archive towns", "shifts archive towns", "verify archive towns")
+  ran = run_on(command, season)
+  expect ran.exit_code == 1 and ran.stderr == season_flag
+  expect ran.stdout.contains(" 003! ")
+  expect ran.stdout.lines().all(row => row.contains("!") == row.contains(" 003"))
 }
 
 // The stronger wind reaches too far at just one of three points.
@@ -70,18 +72,16 @@ fn flag_at(hour: Int) -> Text {
 
 test "every command warns of a flag at the first, a middle or the last point" with scenarios {
   hour = each(0, 12, 24)
-  with_archive(flagged_at(hour), () => {
-    ran = run_command(
-      each(
-        "decode archive",
-        "compare archive",
-        "winds archive towns",
-        "shifts archive towns",
-        "verify archive towns",
-      )
-    )
-    expect (ran.exit_code, ran.stderr) == (1, flag_at(hour))
-  })
+  command = each(
+    "decode archive",
+    "compare archive",
+    "winds archive towns",
+    "shifts archive towns",
+    "verify archive towns",
+  )
+
+  ran = run_on(command, flagged_at(hour))
+  expect (ran.exit_code, ran.stderr) == (1, flag_at(hour))
 }
 
 test "every rejection and every flag gets its own warning" with scenarios {
@@ -92,36 +92,33 @@ test "every rejection and every flag gets its own warning" with scenarios {
     CYCLONE 202607 002 2027010400 90000 13165 =
     """
 
-  with_archive(text, () => {
-    expect run_command("decode archive").stderr.lines().map(line => line.trim_prefix("cyclone: "))
-      == [
-        "line 2: rejected: expected CYCLONE",
-        "line 4: rejected: expected a longitude, as 2oooo",
-        "storm 202607 advisory 001, hour 0, SE: flagged: 50 kt reaches farther than 34 kt",
-        "storm 202607 advisory 001, hour 0, SW: flagged: 64 kt reaches farther than 34 kt",
-        "storm 202608 advisory 001, hour 0, NE: flagged: 50 kt reaches farther than 34 kt",
-        "storm 202608 advisory 001, hour 0, NE: flagged: 64 kt reaches farther than 34 kt",
-        "storm 202608 advisory 001, hour 0, NE: flagged: 64 kt reaches farther than 50 kt",
-        "storm 202608 advisory 001, hour 6, NE: flagged: 50 kt reaches farther than 34 kt",
-      ]
-  })
+  expect run_on("decode archive", text).stderr.lines().map(line => line.trim_prefix("cyclone: "))
+    == [
+      "line 2: rejected: expected CYCLONE",
+      "line 4: rejected: expected a longitude, as 2oooo",
+      "storm 202607 advisory 001, hour 0, SE: flagged: 50 kt reaches farther than 34 kt",
+      "storm 202607 advisory 001, hour 0, SW: flagged: 64 kt reaches farther than 34 kt",
+      "storm 202608 advisory 001, hour 0, NE: flagged: 50 kt reaches farther than 34 kt",
+      "storm 202608 advisory 001, hour 0, NE: flagged: 64 kt reaches farther than 34 kt",
+      "storm 202608 advisory 001, hour 0, NE: flagged: 64 kt reaches farther than 50 kt",
+      "storm 202608 advisory 001, hour 6, NE: flagged: 50 kt reaches farther than 34 kt",
+    ]
 }
 
 test "an advisory that was sent twice is still flagged" with scenarios {
   repeat = "rejected: another advisory has the same storm and number\n"
-  with_archive(flagged_at(12).repeat(2), () => {
-    ran = run_command(
-      each(
-        "decode archive",
-        "compare archive",
-        "winds archive towns",
-        "shifts archive towns",
-        "verify archive towns",
-      )
-    )
-    expect ran.stderr == "cyclone: line 1: {repeat}cyclone: line 2: {repeat}{flag_at(12).repeat(2)}"
-    expect ran.exit_code == 1 and not ran.stdout.contains("202607")
-  })
+  text = flagged_at(12).repeat(2)
+  command = each(
+    "decode archive",
+    "compare archive",
+    "winds archive towns",
+    "shifts archive towns",
+    "verify archive towns",
+  )
+
+  ran = run_on(command, text)
+  expect ran.stderr == "cyclone: line 1: {repeat}cyclone: line 2: {repeat}{flag_at(12).repeat(2)}"
+  expect ran.exit_code == 1 and not ran.stdout.contains("202607")
 }
 
 // Drawn advisories often follow, repeat or skip one another. Each has two points, and a group for
@@ -168,26 +165,22 @@ test "every readable advisory is flagged just where its winds are inverted" (all
     }
   }
 
-  with_archive(all.map(drawn => drawn.coded()).join(""), () => {
-    printed = run_command("decode archive").stderr.lines().map(line => copy line)
-    expect printed.filter(line => line.contains("flagged")).sorted() == expected.sorted()
-  })
+  text = all.map(drawn => drawn.coded()).join("")
+  printed = run_on("decode archive", text).stderr.lines().map(line => copy line)
+  expect printed.filter(line => line.contains("flagged")).sorted() == expected.sorted()
 }
 
 test "a flag is still given when the towns can't be read" with scenarios {
-  with_archive(flagged_at(0), () => {
-    write_file("towns", "{coast}\"Nowhere,0,0\n")
-    ran = run_command(each("winds archive towns", "shifts archive towns", "verify archive towns"))
-    expect ran.exit_code == 2 and ran.stdout.is_empty()
-    expect ran.stderr.starts_with("{flag_at(0)}cyclone: in the towns: ")
-  })
+  places = "{coast}\"Nowhere,0,0\n"
+  command = each("winds archive towns", "shifts archive towns", "verify archive towns")
+  ran = run_on(command, flagged_at(0), places)
+  expect ran.exit_code == 2 and ran.stdout.is_empty()
+  expect ran.stderr.starts_with("{flag_at(0)}cyclone: in the towns: ")
 }
 
 test "compare calls the Python reader" with scenarios {
-  with_archive(short, () => {
-    expect run_command("compare archive")
-      == CommandResult { stdout: "The readers agree on every field of 1 advisory.\n" }
-  })
+  expect run_on("compare archive", short)
+    == CommandResult { stdout: "The readers agree on every field of 1 advisory.\n" }
 }
 
 test "both readers give a rejection's line, whatever the lines end in" with scenarios {
@@ -199,13 +192,12 @@ test "both readers give a rejection's line, whatever the lines end in" with scen
 
     """
 
-  with_archive(text.replace("\n", each("\n", "\r\n", "\r\r\n", "\r")), () => {
-    expect run_command("compare archive") == CommandResult {
-      exit_code: 1,
-      stdout: "The readers agree on every field of 1 advisory.\n",
-      stderr: "cyclone: line 4: rejected: expected a latitude, as 1Gaaa\n",
-    }
-  })
+  with_ends = text.replace("\n", each("\n", "\r\n", "\r\r\n", "\r"))
+  expect run_on("compare archive", with_ends) == CommandResult {
+    exit_code: 1,
+    stdout: "The readers agree on every field of 1 advisory.\n",
+    stderr: "cyclone: line 4: rejected: expected a latitude, as 1Gaaa\n",
+  }
 }
 
 // An older reader with the bug that matters most.
@@ -228,16 +220,12 @@ test "compare shows where the readers differ" with scenarios, OldReader = Slashe
 
     """
 
-  with_archive(short, () => {
-    expect run_command("compare archive") == CommandResult { exit_code: 1, stdout }
-  })
+  expect run_on("compare archive", short) == CommandResult { exit_code: 1, stdout }
 }
 
 test "a failure in Python isn't agreement" with scenarios, OldReader = SlashesAsCalm {} {
-  with_archive("", () => {
-    expect run_command("compare archive")
-      == CommandResult { exit_code: 2, stderr: "cyclone: the Python reader failed: IndexError\n" }
-  })
+  expect run_on("compare archive", "")
+    == CommandResult { exit_code: 2, stderr: "cyclone: the Python reader failed: IndexError\n" }
 }
 
 // A call panics like this however the reader's process dies.
@@ -251,12 +239,10 @@ Dying is OldReader {
 test "a reader that dies leaves the warnings, a message and no table"
     with scenarios, OldReader = Dying {} {
   sim.allow_panics(1)
-  with_archive(season, () => {
-    ran = run_command("compare archive")
-    expect (ran.exit_code, ran.stdout) == (2, "")
-    expect ran.stderr.starts_with(season_flag)
-    expect ran.stderr.contains("cyclone: the Python reader failed: ")
-  })
+  ran = run_on("compare archive", season)
+  expect (ran.exit_code, ran.stdout) == (2, "")
+  expect ran.stderr.starts_with(season_flag)
+  expect ran.stderr.contains("cyclone: the Python reader failed: ")
 }
 
 test "winds lists the spells that are inside or unknown" with scenarios {
@@ -270,14 +256,12 @@ test "winds lists the spells that are inside or unknown" with scenarios {
 
     """
 
-  with_archive(season, () => {
-    expect run_command("winds archive towns")
-      == CommandResult { exit_code: 1, stdout, stderr: season_flag }
-    expect run_command("winds archive towns --knots 64").stdout.lines() == [
-      "storm   town        adv  64 kt   from (UTC)        through",
-      "202607  Nuku'alofa  002  inside  2027-01-06 02:02  2027-01-06 02:24",
-    ]
-  })
+  expect run_on("winds archive towns", season)
+    == CommandResult { exit_code: 1, stdout, stderr: season_flag }
+  expect run_on("winds archive towns --knots 64", season).stdout.lines() == [
+    "storm   town        adv  64 kt   from (UTC)        through",
+    "202607  Nuku'alofa  002  inside  2027-01-06 02:02  2027-01-06 02:24",
+  ]
 }
 
 const sample_towns: Str = embed "../sample/towns.csv"
@@ -302,14 +286,11 @@ test "shifts tabulates the sample season" with scenarios {
 
     """
 
-  with_archive(season, () => {
-    write_file("towns", sample_towns)
-    expect run_command("shifts archive towns")
-      == CommandResult { exit_code: 1, stdout, stderr: season_flag }
-  })
+  expect run_on("shifts archive towns", season, sample_towns)
+    == CommandResult { exit_code: 1, stdout, stderr: season_flag }
 }
 
-const on_the_line = "name,latitude,longitude\nLine,0,180\n"
+const on_the_line = "{heading}Line,0,180\n"
 
 // At 30.02 knots, winds that reach 100 miles ahead take 401 minutes to cover the other 200.2.
 test "a shift spans a missing advisory, but never two storms" with scenarios {
@@ -320,15 +301,12 @@ test "a shift spans a missing advisory, but never two storms" with scenarios {
     CYCLONE 202602 001 2027020100 90000 17000 21750 31000 32000 33100 34100 90020 11000 21750 =
     """
 
-  with_archive(text, () => {
-    write_file("towns", on_the_line)
-    expect run_command("shifts archive towns").stdout.lines()[1..] == [
-      "202601  Line  001  first       2027-01-01 00:41",
-      "202601  Line  003  6h00 later  2027-01-01 06:41",
-      "202601  Line  005  unknown     unknown: possible from 2027-01-01 03:00",
-      "202602  Line  001  first       2027-02-01 06:41",
-    ]
-  })
+  expect run_on("shifts archive towns", text, on_the_line).stdout.lines()[1..] == [
+    "202601  Line  001  first       2027-01-01 00:41",
+    "202601  Line  003  6h00 later  2027-01-01 06:41",
+    "202601  Line  005  unknown     unknown: possible from 2027-01-01 03:00",
+    "202602  Line  001  first       2027-02-01 06:41",
+  ]
 }
 
 // Advisory 005 ends before the time that was predicted, and 007 starts after it.
@@ -353,24 +331,21 @@ test "shifts has a row for every kind of change, and none while a town stays cle
     CYCLONE 202601 014 2027010215 {calm} =
     """
 
-  with_archive(text, () => {
-    write_file("towns", on_the_line)
-    expect run_command("shifts archive towns").stdout.lines()[1..] == [
-      "202601  Line  001  first        2027-01-01 06:41",
-      "202601  Line  002  dropped      none",
-      "202601  Line  004  new          2027-01-01 18:41",
-      "202601  Line  005  not covered  none",
-      "202601  Line  006  new          2027-01-01 20:41",
-      "202601  Line  007  not covered  none",
-      "202601  Line  008  arrived      already inside",
-      "202601  Line  009  ongoing      already inside",
-      "202601  Line  010  ended        none",
-      "202601  Line  011  new          2027-01-02 15:41",
-      "202601  Line  012  unchanged    2027-01-02 15:41",
-      "202601  Line  013  unknown      unknown: possible from 2027-01-02 12:00",
-      "202601  Line  014  unknown      none",
-    ]
-  })
+  expect run_on("shifts archive towns", text, on_the_line).stdout.lines()[1..] == [
+    "202601  Line  001  first        2027-01-01 06:41",
+    "202601  Line  002  dropped      none",
+    "202601  Line  004  new          2027-01-01 18:41",
+    "202601  Line  005  not covered  none",
+    "202601  Line  006  new          2027-01-01 20:41",
+    "202601  Line  007  not covered  none",
+    "202601  Line  008  arrived      already inside",
+    "202601  Line  009  ongoing      already inside",
+    "202601  Line  010  ended        none",
+    "202601  Line  011  new          2027-01-02 15:41",
+    "202601  Line  012  unchanged    2027-01-02 15:41",
+    "202601  Line  013  unknown      unknown: possible from 2027-01-02 12:00",
+    "202601  Line  014  unknown      none",
+  ]
 }
 
 test "shifts works out the winds that --knots asks for" with scenarios {
@@ -387,17 +362,14 @@ test "shifts works out the winds that --knots asks for" with scenarios {
     (64, "09:01", "0h30 earlier", "08:31"),
   )
 
-  with_archive(text, () => {
-    write_file("towns", on_the_line)
-    expect run_command("shifts archive towns --knots {knots}").stdout.lines() == [
-      "storm   town  adv  shift         arrival of {knots} kt (UTC)",
-      "202601  Line  001  first         2027-01-01 {first}",
-      "202601  Line  002  {shift}  2027-01-01 {second}",
-    ]
-  })
+  expect run_on("shifts archive towns --knots {knots}", text, on_the_line).stdout.lines() == [
+    "storm   town  adv  shift         arrival of {knots} kt (UTC)",
+    "202601  Line  001  first         2027-01-01 {first}",
+    "202601  Line  002  {shift}  2027-01-01 {second}",
+  ]
 }
 
-const moala_and_apia = "name,latitude,longitude\nMoala,-18.6,179.4\nApia,-13.83,-171.76\n"
+const moala_and_apia = "{heading}Moala,-18.6,179.4\nApia,-13.83,-171.76\n"
 const gales = "31060 32060 33060 34060 51000 52000 53000 54000 61000 62000 63000 64000"
 
 const wrong_year = """
@@ -421,11 +393,8 @@ test "a mistyped date doesn't pass as a shift" with scenarios {
 
     """
 
-  with_archive(wrong_year, () => {
-    write_file("towns", moala_and_apia)
-    expect run_command("shifts archive towns")
-      == CommandResult { exit_code: 1, stdout, stderr: wrong_year_warning }
-  })
+  expect run_on("shifts archive towns", wrong_year, moala_and_apia)
+    == CommandResult { exit_code: 1, stdout, stderr: wrong_year_warning }
 }
 
 test "the other commands warn of a misdated advisory, and still use it" with scenarios {
@@ -435,12 +404,9 @@ test "the other commands warn of a misdated advisory, and still use it" with sce
     ("winds archive towns", "202607  Moala  003  inside  2026-01-04 23:25"),
   )
 
-  with_archive(wrong_year, () => {
-    write_file("towns", moala_and_apia)
-    ran = run_command(command)
-    expect ran.stdout.contains(printed) and not ran.stdout.contains("misdated")
-    expect (ran.exit_code, ran.stderr) == (1, wrong_year_warning)
-  })
+  ran = run_on(command, wrong_year, moala_and_apia)
+  expect ran.stdout.contains(printed) and not ran.stdout.contains("misdated")
+  expect (ran.exit_code, ran.stderr) == (1, wrong_year_warning)
 }
 
 test "winds that are still to come haven't ended, even across a gap" with scenarios {
@@ -458,10 +424,8 @@ test "winds that are still to come haven't ended, even across a gap" with scenar
 
   stderr = missing("advisory 002")
     + "cyclone: storm 202607 advisory 003: misdated: 2027-01-04 00:00 is before advisory 001's 2027-01-04 12:00\n"
-  with_archive(text, () => {
-    write_file("towns", moala_and_apia)
-    expect run_command("shifts archive towns") == CommandResult { exit_code: 1, stdout, stderr }
-  })
+  expect run_on("shifts archive towns", text, moala_and_apia)
+    == CommandResult { exit_code: 1, stdout, stderr }
 }
 
 test "equal times are in order, and so is another storm's earlier one" with scenarios {
@@ -479,10 +443,7 @@ test "equal times are in order, and so is another storm's earlier one" with scen
 
     """
 
-  with_archive(text, () => {
-    write_file("towns", moala_and_apia)
-    expect run_command("shifts archive towns") == CommandResult { stdout }
-  })
+  expect run_on("shifts archive towns", text, moala_and_apia) == CommandResult { stdout }
 }
 
 // What a drawn advisory has in store for the town on the line, or why it isn't kept.
@@ -547,18 +508,11 @@ test "dates that run backward are warned of, and mask just the shifts that they 
     rows += due_rows
   }
 
-  with_archive(messages.reversed().join(""), () => {
-    write_file("towns", on_the_line)
-    ran = run_command("shifts archive towns")
-    expect ran.stderr.lines().filter(line => not line.contains("rejected"))
-      == (lost + stderr).lines()
-    expect ran.stdout.lines()[1..].map(row => (copy row[..17], row.contains("misdated"))) == rows
-    expect ran.exit_code == if ran.stderr.is_empty() { 0 } else { 1 }
-  })
-}
-
-fn check_verify(text: Str, places: Str, options: Str, expected: CommandResult) {
-  check_table("verify", text, places, options, expected)
+  text = messages.reversed().join("")
+  ran = run_on("shifts archive towns", text, on_the_line)
+  expect ran.stderr.lines().filter(line => not line.contains("rejected")) == (lost + stderr).lines()
+  expect ran.stdout.lines()[1..].map(row => (copy row[..17], row.contains("misdated"))) == rows
+  expect ran.exit_code == if ran.stderr.is_empty() { 0 } else { 1 }
 }
 
 const past_tonga = """
@@ -579,6 +533,7 @@ const past_tonga = """
   """
 
 const six_towns = """
+  name,latitude,longitude
   Labasa,-16.43,179.38
   Tubou,-18.24,-178.81
   Reef,-15.6,-177.2
@@ -602,7 +557,7 @@ test "verify gives errors, misses and false alarms" with scenarios {
 
     """
 
-  check_verify(past_tonga, six_towns, "", CommandResult { stdout })
+  expect run_on("verify archive towns", past_tonga, six_towns) == CommandResult { stdout }
 }
 
 test "a rejected advisory leaves a gap in the record, which doesn't hide a miss" with scenarios {
@@ -626,11 +581,9 @@ test "a rejected advisory leaves a gap in the record, which doesn't hide a miss"
     """
 
   stderr = "cyclone: line 3: rejected: expected a longitude, as 2oooo\n{missing("advisory 003")}"
-  check_verify(text, "Near,0.1,161.3\nNext,0.1,163.1\nFar,40,100\n", "", CommandResult {
-    exit_code: 1,
-    stdout,
-    stderr,
-  })
+  places = "{heading}Near,0.1,161.3\nNext,0.1,163.1\nFar,40,100\n"
+  expect run_on("verify archive towns", text, places)
+    == CommandResult { exit_code: 1, stdout, stderr }
 }
 
 test "verify goes by --knots, and a slashed distance is unknown in the record" with scenarios {
@@ -656,11 +609,9 @@ test "verify goes by --knots, and a slashed distance is unknown in the record" w
 
   stderr =
     "cyclone: storm 202607 advisory 002, hour 12, SW: flagged: 64 kt reaches farther than 50 kt\n"
-  check_verify(text, "North,0.2,162.5\nSouth,-0.2,162.5\n", "--knots 50", CommandResult {
-    exit_code: 1,
-    stdout,
-    stderr,
-  })
+  places = "{heading}North,0.2,162.5\nSouth,-0.2,162.5\n"
+  expect run_on("verify archive towns --knots 50", text, places)
+    == CommandResult { exit_code: 1, stdout, stderr }
 }
 
 const one_storm_misdated = """
@@ -686,11 +637,9 @@ test "a misdated advisory leaves its whole storm unjudged, and no other" with sc
 
     """
 
-  check_verify(one_storm_misdated, "Near,0.1,162.5\nFar,40,100\n", "", CommandResult {
-    exit_code: 1,
-    stdout,
-    stderr: one_storm_warning,
-  })
+  places = "{heading}Near,0.1,162.5\nFar,40,100\n"
+  expect run_on("verify archive towns", one_storm_misdated, places)
+    == CommandResult { exit_code: 1, stdout, stderr: one_storm_warning }
 }
 
 test "the record follows a storm for 24 hours between advisories, but not for 25" with scenarios {
@@ -709,7 +658,8 @@ test "the record follows a storm for 24 hours between advisories, but not for 25
 
     """
 
-  check_verify(text, "Near,0.1,162.5\nNext,0.1,163.5\n", "", CommandResult { stdout })
+  places = "{heading}Near,0.1,162.5\nNext,0.1,163.5\n"
+  expect run_on("verify archive towns", text, places) == CommandResult { stdout }
 }
 
 test "advisories may share a time, and the winds may come twice" with scenarios {
@@ -730,7 +680,8 @@ test "advisories may share a time, and the winds may come twice" with scenarios 
 
     """
 
-  check_verify(text, "Near,0.1,162.5\n", "", CommandResult { stdout })
+  places = "{heading}Near,0.1,162.5\n"
+  expect run_on("verify archive towns", text, places) == CommandResult { stdout }
 }
 
 test "a forecast can be wrong at once, if a later advisory shares its time" with scenarios {
@@ -749,7 +700,7 @@ test "a forecast can be wrong at once, if a later advisory shares its time" with
 
     """
 
-  check_verify(text, "Line,0,180\n", "", CommandResult { stdout })
+  expect run_on("verify archive towns", text, on_the_line) == CommandResult { stdout }
 }
 
 test "the summary has a row for every town, and one for all" with scenarios {
@@ -765,7 +716,7 @@ test "the summary has a row for every town, and one for all" with scenarios {
 
     """
 
-  check_verify(past_tonga, six_towns, "--summary", CommandResult { stdout })
+  expect run_on("verify archive towns --summary", past_tonga, six_towns) == CommandResult { stdout }
 }
 
 test "the summary adds up all the storms, and rounds a half up" with scenarios {
@@ -782,11 +733,9 @@ test "the summary adds up all the storms, and rounds a half up" with scenarios {
 
     """
 
-  check_verify(text, "Near,0.1,162.5\nFar,40,100\n", "--summary", CommandResult {
-    exit_code: 1,
-    stdout,
-    stderr: one_storm_warning,
-  })
+  places = "{heading}Near,0.1,162.5\nFar,40,100\n"
+  expect run_on("verify archive towns --summary", text, places)
+    == CommandResult { exit_code: 1, stdout, stderr: one_storm_warning }
 }
 
 test "an empty archive is still summed up, and towns that share a name stay apart" with scenarios {
@@ -798,14 +747,8 @@ test "an empty archive is still summed up, and towns that share a name stay apar
 
     """
 
-  check_verify("", "Twin,0,0\nTwin,1,1\n", "--summary", CommandResult { stdout })
-}
-
-fn check_table(command: Str, text: Str, places: Str, options: Str, expected: CommandResult) {
-  with_archive(text, () => {
-    write_file("towns", "name,latitude,longitude\n{places}")
-    expect run_command("{command} archive towns {options}") == expected
-  })
+  places = "{heading}Twin,0,0\nTwin,1,1\n"
+  expect run_on("verify archive towns --summary", "", places) == CommandResult { stdout }
 }
 
 const along_the_equator = """
@@ -816,7 +759,8 @@ const along_the_equator = """
 
   """
 
-const four_towns = "Direct,0.1,162.5\nEdge,0.994,162.4\nFringe,-0.9942,163.0017\nFar,5,162.5\n"
+const four_towns =
+  "{heading}Direct,0.1,162.5\nEdge,0.994,162.4\nFringe,-0.9942,163.0017\nFar,5,162.5\n"
 
 test "winds keeps a stay that lasts just long enough, and leaves out a shorter one" with scenarios {
   stdout = """
@@ -826,7 +770,8 @@ test "winds keeps a stay that lasts just long enough, and leaves out a shorter o
 
     """
 
-  check_table("winds", along_the_equator, four_towns, "--lasting 61", CommandResult { stdout })
+  expect run_on("winds archive towns --lasting 61", along_the_equator, four_towns)
+    == CommandResult { stdout }
 }
 
 const back_and_forth = """
@@ -842,7 +787,7 @@ const back_and_forth = """
 
   """
 
-const on_the_edge = "Edge,0.997,161.2\n"
+const on_the_edge = "{heading}Edge,0.997,161.2\n"
 
 test "winds never adds separate stays together" with scenarios {
   stdout = """
@@ -851,7 +796,8 @@ test "winds never adds separate stays together" with scenarios {
 
     """
 
-  check_table("winds", back_and_forth, on_the_edge, "--lasting 60", CommandResult { stdout })
+  expect run_on("winds archive towns --lasting 60", back_and_forth, on_the_edge)
+    == CommandResult { stdout }
 }
 
 // In 002, the town passes into the slashed quarter while it's inside.
@@ -869,7 +815,8 @@ test "winds keeps a short stay that may go on through unknown minutes" with scen
 
     """
 
-  check_table("winds", slashed_behind, on_the_edge, "--lasting 1440", CommandResult { stdout })
+  expect run_on("winds archive towns --lasting 1440", slashed_behind, on_the_edge)
+    == CommandResult { stdout }
 }
 
 test "a brush is no arrival, so the shifts and the rows follow from the other stays"
@@ -880,7 +827,7 @@ test "a brush is no arrival, so the shifts and the rows follow from the other st
     CYCLONE 202607 003 2027010412 90000 11000 21624 90024 11000 21672 =
     """
 
-  places = "Direct,0.1,164.5\nEdge,0.997,164.5\nSouth,-0.997,164.5\n"
+  places = "{heading}Direct,0.1,164.5\nEdge,0.997,164.5\nSouth,-0.997,164.5\n"
   stdout = """
     storm   town    adv  shift      arrival of 34 kt (UTC)
     202607  Direct  001  first      2027-01-04 17:32
@@ -891,7 +838,7 @@ test "a brush is no arrival, so the shifts and the rows follow from the other st
 
     """
 
-  check_table("shifts", text, places, "--lasting 60", CommandResult { stdout })
+  expect run_on("shifts archive towns --lasting 60", text, places) == CommandResult { stdout }
 }
 
 test "the arrival is the first stay that counts, even after brushes" with scenarios {
@@ -902,7 +849,8 @@ test "the arrival is the first stay that counts, even after brushes" with scenar
 
     """
 
-  check_table("shifts", back_and_forth, on_the_edge, "--lasting 60", CommandResult { stdout })
+  expect run_on("shifts archive towns --lasting 60", back_and_forth, on_the_edge)
+    == CommandResult { stdout }
 }
 
 test "a stay at either end of a forecast counts, however short it is" with scenarios {
@@ -911,7 +859,7 @@ test "a stay at either end of a forecast counts, however short it is" with scena
     CYCLONE 202607 002 2027010406 90000 11000 21612 90006 11000 21624 =
     """
 
-  places = "Behind,0.1,159.05\nAhead,0.1,163.35\n"
+  places = "{heading}Behind,0.1,159.05\nAhead,0.1,163.35\n"
   stdout = """
     storm   town    adv  shift      arrival of 34 kt (UTC)
     202607  Behind  001  first      already inside
@@ -921,7 +869,7 @@ test "a stay at either end of a forecast counts, however short it is" with scena
 
     """
 
-  check_table("shifts", text, places, "--lasting 1440", CommandResult { stdout })
+  expect run_on("shifts archive towns --lasting 1440", text, places) == CommandResult { stdout }
 }
 
 test "--lasting goes by --knots, and leaves the flags as they are" with scenarios {
@@ -940,11 +888,12 @@ test "--lasting goes by --knots, and leaves the flags as they are" with scenario
 
     """
 
-  check_table("shifts", text, "Reef,-17.3,-179.5\n", "--knots 64 --lasting 120", CommandResult {
+  places = "{heading}Reef,-17.3,-179.5\n"
+  expect run_on("shifts archive towns --knots 64 --lasting 120", text, places) == CommandResult {
     exit_code: 1,
     stdout,
     stderr: "cyclone: storm 202607 advisory 002, hour 12, NE: flagged: 64 kt reaches farther than 50 kt\n",
-  })
+  }
 }
 
 test "a short stay that may go on makes the arrival unknown from its start" with scenarios {
@@ -954,60 +903,49 @@ test "a short stay that may go on makes the arrival unknown from its start" with
 
     """
 
-  check_table("shifts", slashed_behind, on_the_edge, "--lasting 60", CommandResult { stdout })
+  expect run_on("shifts archive towns --lasting 60", slashed_behind, on_the_edge)
+    == CommandResult { stdout }
 }
 
 test "Suva's twelve minutes are the sample's only brush at 13, and none is at 12" with scenarios {
-  with_archive(season, () => {
-    write_file("towns", sample_towns)
-    command = "{each("winds", "shifts")} archive towns"
-    plain = run_command(command)
-    expect plain.stdout.contains("Suva")
-    expect run_command("{command} --lasting {each(1, 12)}") == plain
-    expect run_command("{command} --lasting 13").stdout.lines()
-      == plain.stdout.lines().filter(row => not row.contains("Suva"))
-  })
+  command = "{each("winds", "shifts")} archive towns"
+  plain = run_on(command, season, sample_towns)
+  expect plain.stdout.contains("Suva")
+  expect run_on("{command} --lasting {each(1, 12)}", season, sample_towns) == plain
+  expect run_on("{command} --lasting 13", season, sample_towns).stdout.lines()
+    == plain.stdout.lines().filter(row => not row.contains("Suva"))
 }
 
 test "--lasting is a whole number from 1 to 1440" with scenarios {
-  with_archive(along_the_equator, () => {
-    minutes = each("0", "1441", "-5", "1.5", "1h", "")
-    ran = run_command("{each("winds", "shifts")} archive towns --lasting {minutes}")
-    expect (ran.exit_code, ran.stdout) == (2, "") and ran.stderr.contains("--lasting")
-  })
+  minutes = each("0", "1441", "-5", "1.5", "1h", "")
+  ran = run_on("{each("winds", "shifts")} archive towns --lasting {minutes}", along_the_equator)
+  expect (ran.exit_code, ran.stdout) == (2, "") and ran.stderr.contains("--lasting")
 }
 
 test "the other commands refuse --lasting" with scenarios {
-  with_archive(along_the_equator, () => {
-    write_file("towns", "name,latitude,longitude\n{four_towns}")
-    command = each("decode archive", "compare archive", "verify archive towns")
-    ran = run_command("{command} --lasting {each(1, 60)}")
-    expect (ran.exit_code, ran.stdout) == (2, "") and ran.stderr.contains("--lasting")
-  })
+  command = each("decode archive", "compare archive", "verify archive towns")
+  ran = run_on("{command} --lasting {each(1, 60)}", along_the_equator, four_towns)
+  expect (ran.exit_code, ran.stdout) == (2, "") and ran.stderr.contains("--lasting")
 }
 
 test "an empty archive gives just a heading" with scenarios {
-  with_archive("", () => {
-    ran = run_command(
-      each("decode archive", "winds archive towns", "shifts archive towns", "verify archive towns")
-    )
-    expect ran.exit_code == 0 and ran.stdout.lines().size == 1
-  })
+  command =
+    each("decode archive", "winds archive towns", "shifts archive towns", "verify archive towns")
+  ran = run_on(command, "")
+  expect ran.exit_code == 0 and ran.stdout.lines().size == 1
 }
 
 test "a bad town or strength stops the run" with scenarios {
-  with_archive(short, () => {
-    expect run_command("winds archive towns --knots 40") == CommandResult {
-      exit_code: 2,
-      stderr: "cyclone: --knots: must be 34, 50 or 64 (see --help)\n",
-    }
+  expect run_on("winds archive towns --knots 40", short) == CommandResult {
+    exit_code: 2,
+    stderr: "cyclone: --knots: must be 34, 50 or 64 (see --help)\n",
+  }
 
-    write_file("towns", "{coast}Nowhere,91,0\n")
-    expect run_command("winds archive towns") == CommandResult {
-      exit_code: 2,
-      stderr: "cyclone: in the towns: \"latitude: must be -90 to 90, on line 4\"\n",
-    }
-  })
+  places = "{coast}Nowhere,91,0\n"
+  expect run_on("winds archive towns", short, places) == CommandResult {
+    exit_code: 2,
+    stderr: "cyclone: in the towns: \"latitude: must be -90 to 90, on line 4\"\n",
+  }
 }
 
 const past_labasa = "CYCLONE 202607 001 2027010400 90000 13150 21794 {gales} 90024 13190 21794 =\n"
@@ -1022,11 +960,8 @@ test "ditto marks in the towns stop the run" with scenarios {
     """
 
   stderr = "cyclone: in the towns: a cell can't span lines, but a quote isn't closed, on line 3\n"
-  with_archive(past_labasa, () => {
-    write_file("towns", dittos)
-    expect run_command(each("winds archive towns", "shifts archive towns", "verify archive towns"))
-      == CommandResult { exit_code: 2, stderr }
-  })
+  command = each("winds archive towns", "shifts archive towns", "verify archive towns")
+  expect run_on(command, past_labasa, dittos) == CommandResult { exit_code: 2, stderr }
 }
 
 test "a quoted cell on one line may have commas and quotes" with scenarios {
@@ -1038,10 +973,7 @@ test "a quoted cell on one line may have commas and quotes" with scenarios {
 
     """
 
-  with_archive(past_labasa, () => {
-    write_file("towns", quoted)
-    expect run_command("shifts archive towns") == CommandResult { stdout }
-  })
+  expect run_on("shifts archive towns", past_labasa, quoted) == CommandResult { stdout }
 }
 
 // What a spare column of the towns may hold.
@@ -1103,33 +1035,28 @@ test "each line of the towns is one town, or the first cell to span lines stops 
     text.add("{spares[0]},{middle},{spares[1]}{end}")
   }
 
-  with_archive(past_labasa, () => {
-    write_file("towns", text)
-    ran = run_command("winds archive towns")
+  ran = run_on("winds archive towns", past_labasa, text)
 
-    // The first fault is reported, unless a cell spans lines while the text is still CSV.
-    still_csv = faults[..faults.find_where(found => found.0 is :text_after_quote) else faults.size]
-    reported = still_csv.first_where(found => found.0 is :spans_lines) else faults.first()
-    if reported is some((fault, line)) {
-      expect (ran.exit_code, ran.stdout) == (2, "")
-      expect ran.stderr.contains("span lines") == (fault is :spans_lines)
-      expect ["\n", "\"", " "].any(next => ran.stderr.contains("on line {line}{next}"))
-    } else {
-      expect (ran.exit_code, ran.stderr) == (0, "")
-      expect ran.stdout.lines()[1..].map(row => row[8..10]) == ["T1", "T2", "T3", "T4", "T5"]
-    }
-  })
+  // The first fault is reported, unless a cell spans lines while the text is still CSV.
+  still_csv = faults[..faults.find_where(found => found.0 is :text_after_quote) else faults.size]
+  reported = still_csv.first_where(found => found.0 is :spans_lines) else faults.first()
+  if reported is some((fault, line)) {
+    expect (ran.exit_code, ran.stdout) == (2, "")
+    expect ran.stderr.contains("span lines") == (fault is :spans_lines)
+    expect ["\n", "\"", " "].any(next => ran.stderr.contains("on line {line}{next}"))
+  } else {
+    expect (ran.exit_code, ran.stderr) == (0, "")
+    expect ran.stdout.lines()[1..].map(row => row[8..10]) == ["T1", "T2", "T3", "T4", "T5"]
+  }
 }
 
 test "a missing file or command stops the run" with scenarios {
-  with_archive("", () => {
-    expect run_command("decode x")
-      == CommandResult { exit_code: 2, stderr: "cyclone: \"x\": no such file or folder\n" }
-    expect run_command("").exit_code == 2
-  })
+  expect run_on("decode x", "")
+    == CommandResult { exit_code: 2, stderr: "cyclone: \"x\": no such file or folder\n" }
+  expect run_on("", "").exit_code == 2
 }
 
-const labasa = "Labasa,-16.43,179.38\n"
+const labasa = "{heading}Labasa,-16.43,179.38\n"
 
 fn goes_on(line: Int) -> Text {
   "cyclone: line {line}: rejected: the advisory goes on after its =\n"
@@ -1158,7 +1085,8 @@ test "a stray = doesn't turn an unknown distance into calm" with scenarios {
     """
 
   stderr = goes_on(5) + stray_text(5) + missing("advisory 002")
-  check_table("shifts", text, labasa, "", CommandResult { exit_code: 1, stdout, stderr })
+  expect run_on("shifts archive towns", text, labasa)
+    == CommandResult { exit_code: 1, stdout, stderr }
 }
 
 test "both readers reject a cut advisory, which is no repeat of a sound copy" with scenarios {
@@ -1178,23 +1106,20 @@ test "both readers reject a cut advisory, which is no repeat of a sound copy" wi
 
     """
 
-  with_archive(text, () => {
-    expect run_command("compare archive") == CommandResult {
-      exit_code: 1,
-      stdout: "The readers agree on every field of 2 advisories.\n",
-      stderr: goes_on(6) + stray_text(6) + goes_on(8) + stray_text(8) + missing("advisory 002"),
-    }
-  })
+  expect run_on("compare archive", text) == CommandResult {
+    exit_code: 1,
+    stdout: "The readers agree on every field of 2 advisories.\n",
+    stderr: goes_on(6) + stray_text(6) + goes_on(8) + stray_text(8) + missing("advisory 002"),
+  }
 }
 
 test "a cut advisory isn't flagged, and its warning has the line of the =" with scenarios {
-  with_archive(flagged_at(0).replace(" 90012", "\n=\n\n90012"), () => {
-    expect run_command("compare archive") == CommandResult {
-      exit_code: 1,
-      stdout: "The readers agree on every field of 0 advisories.\n",
-      stderr: goes_on(2) + stray_text(4),
-    }
-  })
+  text = flagged_at(0).replace(" 90012", "\n=\n\n90012")
+  expect run_on("compare archive", text) == CommandResult {
+    exit_code: 1,
+    stdout: "The readers agree on every field of 0 advisories.\n",
+    stderr: goes_on(2) + stray_text(4),
+  }
 }
 
 test "any other text after an = leaves the advisory kept" with scenarios {
@@ -1228,7 +1153,8 @@ test "any other text after an = leaves the advisory kept" with scenarios {
     """
 
   stderr = [4, 7, 11, 15].map(stray_text).join("")
-  check_table("shifts", text, labasa, "", CommandResult { exit_code: 1, stdout, stderr })
+  expect run_on("shifts archive towns", text, labasa)
+    == CommandResult { exit_code: 1, stdout, stderr }
 }
 
 const before_labasa = "CYCLONE 202607 001 2027010400 90000 13140 21794 {gales} 90024 13180 21794 ="
@@ -1249,7 +1175,8 @@ test "a lost advisory doesn't pass as a clean run" with scenarios {
     """
 
   stderr = missing("advisory 002")
-  check_table("shifts", text, labasa, "", CommandResult { exit_code: 1, stdout, stderr })
+  expect run_on("shifts archive towns", text, labasa)
+    == CommandResult { exit_code: 1, stdout, stderr }
 }
 
 test "a mistyped storm number doesn't start a new storm in silence" with scenarios {
@@ -1268,7 +1195,8 @@ test "a mistyped storm number doesn't start a new storm in silence" with scenari
     """
 
   stderr = "cyclone: storm 202670 advisories 001 to 002: missing\n"
-  check_verify(text, labasa, "", CommandResult { exit_code: 1, stdout, stderr })
+  expect run_on("verify archive towns", text, labasa)
+    == CommandResult { exit_code: 1, stdout, stderr }
 }
 
 // Returns the warnings for a storm that has kept advisories with just these numbers.
@@ -1306,20 +1234,19 @@ test "every command warns once of each run of missing numbers, and then exits wi
       is_sound = outlook is not (:damaged | :repeated | :missing)
       if is_sound { kept.push(number) }
       if is_sound or has_rejections {
-        heading = "CYCLONE 00000{storm} 00{number} 2027010100"
-        messages.push("{heading} {outlook.points} =\n".repeat(outlook.copies))
+        start = "CYCLONE 00000{storm} 00{number} 2027010100"
+        messages.push("{start} {outlook.points} =\n".repeat(outlook.copies))
       }
     }
 
     stderr += due_for_numbers(storm, kept)
   }
 
-  with_archive(messages.reversed().join(""), () => {
-    ran = run_command(asked.line)
-    expect ran.stderr.lines().filter(line => not line.contains("rejected")) == stderr.lines()
-    expect ran.exit_code == if ran.stderr.is_empty() { 0 } else { 1 }
-    expect not ran.stdout.is_empty()
-  })
+  text = messages.reversed().join("")
+  ran = run_on(asked.line, text)
+  expect ran.stderr.lines().filter(line => not line.contains("rejected")) == stderr.lines()
+  expect ran.exit_code == if ran.stderr.is_empty() { 0 } else { 1 }
+  expect not ran.stdout.is_empty()
 }
 
 const toward_labasa = """
@@ -1347,10 +1274,7 @@ test "a row of empty cells is blank, however many it has" with scenarios {
 
     """
 
-  with_archive(toward_labasa, () => {
-    write_file("towns", places)
-    expect run_command("shifts archive towns") == CommandResult { stdout }
-  })
+  expect run_on("shifts archive towns", toward_labasa, places) == CommandResult { stdout }
 }
 
 test "the heading is the first row that isn't blank" with scenarios {
@@ -1361,19 +1285,12 @@ test "the heading is the first row that isn't blank" with scenarios {
 
     """
 
-  with_archive(toward_labasa, () => {
-    write_file(
-      "towns",
-      "\u{feff},,\r\n\r\n,\r\nname,latitude,longitude\r\nLabasa,-16.43,179.38\r\n",
-    )
-    expect run_command("shifts archive towns") == CommandResult { stdout }
-  })
+  places = "\u{feff},,\r\n\r\n,\r\nname,latitude,longitude\r\nLabasa,-16.43,179.38\r\n"
+  expect run_on("shifts archive towns", toward_labasa, places) == CommandResult { stdout }
 }
 
 test "blank rows still count in line numbers" with scenarios {
-  with_archive(toward_labasa, () => {
-    write_file("towns", ",,\nname,latitude,longitude\n,\n{labasa}Savusavu,,\n")
-    ran = run_command("winds archive towns")
-    expect (ran.exit_code, ran.stdout) == (2, "") and ran.stderr.ends_with("on line 5\"\n")
-  })
+  places = ",,\nname,latitude,longitude\n,\nLabasa,-16.43,179.38\nSavusavu,,\n"
+  ran = run_on("winds archive towns", toward_labasa, places)
+  expect (ran.exit_code, ran.stdout) == (2, "") and ran.stderr.ends_with("on line 5\"\n")
 }
