@@ -16,6 +16,18 @@ fn run_on(line: Str, advisories: Str, places: Str = coast) -> CommandResult {
   ran
 }
 
+// Every way to ask for a table. Tests that apply to several commands choose them from here.
+table Asked | line: Str                        | reads_towns: Bool | lists_advisories: Bool | takes_lasting: Bool {
+  decode    | "decode archive"                 | false             | true                   | false
+  compare   | "compare archive"                | false             | false                  | false
+  winds     | "winds archive towns"            | true              | true                   | true
+  shifts    | "shifts archive towns"           | true              | true                   | true
+  verify    | "verify archive towns"           | true              | true                   | false
+  summary   | "verify archive towns --summary" | true              | false                  | false
+}
+
+fn each_command(applies: fn(Asked) -> Bool) -> Str { each(Asked.all.filter(applies)).line }
+
 const short = """
   CYCLONE 202607 001 2027010418
   90000 13165 21792 31120 32150 33/// 34080 51040 52050 53030 54000
@@ -49,8 +61,7 @@ const season_flag =
   "cyclone: storm 202607 advisory 003, hour 24, SE: flagged: 64 kt reaches farther than 50 kt\n"
 
 test "a flagged advisory is warned of, and marked in the table" with scenarios {
-  command =
-    each("decode archive", "winds archive towns", "shifts archive towns", "verify archive towns")
+  command = each_command(asked => asked.lists_advisories)
   ran = run_on(command, season)
   expect ran.exit_code == 1 and ran.stderr == season_flag
   expect ran.stdout.contains(" 003! ")
@@ -72,15 +83,7 @@ fn flag_at(hour: Int) -> Text {
 
 test "every command warns of a flag at the first, a middle or the last point" with scenarios {
   hour = each(0, 12, 24)
-  command = each(
-    "decode archive",
-    "compare archive",
-    "winds archive towns",
-    "shifts archive towns",
-    "verify archive towns",
-  )
-
-  ran = run_on(command, flagged_at(hour))
+  ran = run_on(each(Asked.all).line, flagged_at(hour))
   expect (ran.exit_code, ran.stderr) == (1, flag_at(hour))
 }
 
@@ -108,15 +111,7 @@ test "every rejection and every flag gets its own warning" with scenarios {
 test "an advisory that was sent twice is still flagged" with scenarios {
   repeat = "rejected: another advisory has the same storm and number\n"
   text = flagged_at(12).repeat(2)
-  command = each(
-    "decode archive",
-    "compare archive",
-    "winds archive towns",
-    "shifts archive towns",
-    "verify archive towns",
-  )
-
-  ran = run_on(command, text)
+  ran = run_on(each(Asked.all).line, text)
   expect ran.stderr == "cyclone: line 1: {repeat}cyclone: line 2: {repeat}{flag_at(12).repeat(2)}"
   expect ran.exit_code == 1 and not ran.stdout.contains("202607")
 }
@@ -172,7 +167,7 @@ test "every readable advisory is flagged just where its winds are inverted" (all
 
 test "a flag is still given when the towns can't be read" with scenarios {
   places = "{coast}\"Nowhere,0,0\n"
-  command = each("winds archive towns", "shifts archive towns", "verify archive towns")
+  command = each_command(asked => asked.reads_towns)
   ran = run_on(command, flagged_at(0), places)
   expect ran.exit_code == 2 and ran.stdout.is_empty()
   expect ran.stderr.starts_with("{flag_at(0)}cyclone: in the towns: ")
@@ -908,7 +903,7 @@ test "a short stay that may go on makes the arrival unknown from its start" with
 }
 
 test "Suva's twelve minutes are the sample's only brush at 13, and none is at 12" with scenarios {
-  command = "{each("winds", "shifts")} archive towns"
+  command = each_command(asked => asked.takes_lasting)
   plain = run_on(command, season, sample_towns)
   expect plain.stdout.contains("Suva")
   expect run_on("{command} --lasting {each(1, 12)}", season, sample_towns) == plain
@@ -918,19 +913,19 @@ test "Suva's twelve minutes are the sample's only brush at 13, and none is at 12
 
 test "--lasting is a whole number from 1 to 1440" with scenarios {
   minutes = each("0", "1441", "-5", "1.5", "1h", "")
-  ran = run_on("{each("winds", "shifts")} archive towns --lasting {minutes}", along_the_equator)
+  command = each_command(asked => asked.takes_lasting)
+  ran = run_on("{command} --lasting {minutes}", along_the_equator)
   expect (ran.exit_code, ran.stdout) == (2, "") and ran.stderr.contains("--lasting")
 }
 
 test "the other commands refuse --lasting" with scenarios {
-  command = each("decode archive", "compare archive", "verify archive towns")
+  command = each_command(asked => not asked.takes_lasting)
   ran = run_on("{command} --lasting {each(1, 60)}", along_the_equator, four_towns)
   expect (ran.exit_code, ran.stdout) == (2, "") and ran.stderr.contains("--lasting")
 }
 
 test "an empty archive gives just a heading" with scenarios {
-  command =
-    each("decode archive", "winds archive towns", "shifts archive towns", "verify archive towns")
+  command = each_command(asked => asked.lists_advisories)
   ran = run_on(command, "")
   expect ran.exit_code == 0 and ran.stdout.lines().size == 1
 }
@@ -960,7 +955,7 @@ test "ditto marks in the towns stop the run" with scenarios {
     """
 
   stderr = "cyclone: in the towns: a cell can't span lines, but a quote isn't closed, on line 3\n"
-  command = each("winds archive towns", "shifts archive towns", "verify archive towns")
+  command = each_command(asked => asked.reads_towns)
   expect run_on(command, past_labasa, dittos) == CommandResult { exit_code: 2, stderr }
 }
 
@@ -1210,15 +1205,6 @@ fn due_for_numbers(storm: Int, kept: [Int]) -> Text {
   }
 
   stderr
-}
-
-table Asked | line: Str {
-  decode    | "decode archive"
-  compare   | "compare archive"
-  winds     | "winds archive towns"
-  shifts    | "shifts archive towns"
-  verify    | "verify archive towns"
-  summary   | "verify archive towns --summary"
 }
 
 test "every command warns once of each run of missing numbers, and then exits with 1" (
