@@ -1,7 +1,5 @@
 import ./exposure { Exposure }
-import ./helpers { spells_of }
-
-fn hour(count: Int) -> Moment { Moment.epoch() + 1h * count }
+import ./helpers { hour, minute, spells_of }
 
 fn of_hours(exposures: [Exposure]) -> Arrival {
   of(List.filled_by(exposures.size, at => Spell {
@@ -18,7 +16,6 @@ expect of_hours([:outside, :unknown, :outside, :inside]) == :unknown(hour(1), ho
 expect of_hours([:unknown, :inside, :outside, :inside]) == :unknown(hour(0), hour(1))
 expect of_hours([:unknown, :outside]) == :unknown(hour(0), none)
 
-fn minute(count: Int) -> Moment { Moment.epoch() + 1m * count }
 fn lasting_three(picture: Str) -> Arrival { of(stays.weighed(spells_of(picture), 3)) }
 
 expect lasting_three(".##.#?") == :unknown(minute(4), none)

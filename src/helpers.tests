@@ -3,6 +3,10 @@ import ./archive
 import ./exposure { Exposure, Spell }
 import ./old_reader { Answer }
 
+// These count from the epoch.
+pub fn hour(count: Int) -> Moment { Moment.epoch() + 1h * count }
+pub fn minute(count: Int) -> Moment { Moment.epoch() + 1m * count }
+
 pub fn stet_answer(text: [u8]) -> Answer { Answer.of(archive.decode(text)) }
 
 // Returns an advisory with these points, whose hour 0 is the epoch.

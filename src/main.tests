@@ -367,6 +367,19 @@ test "shifts works out the winds that --knots asks for" with scenarios {
 const moala_and_apia = "{heading}Moala,-18.6,179.4\nApia,-13.83,-171.76\n"
 const gales = "31060 32060 33060 34060 51000 52000 53000 54000 61000 62000 63000 64000"
 
+// These storms head south along Labasa's meridian. Each name says how many advisories there are,
+// and at what latitude the first one starts.
+const one_from_15_south =
+  "CYCLONE 202607 001 2027010400 90000 13150 21794 {gales} 90024 13190 21794 =\n"
+
+const one_from_14_south =
+  "CYCLONE 202607 001 2027010400 90000 13140 21794 {gales} 90024 13180 21794 ="
+
+const two_from_14_south = """
+  {one_from_14_south}
+  CYCLONE 202607 002 2027010406 90000 13148 21794 90024 13188 21794 =
+  """
+
 const wrong_year = """
   CYCLONE 202607 001 2027010400 90000 13140 21794 {gales} 90024 13180 21794 =
   CYCLONE 202607 002 2027010406 90000 13148 21794 90024 13188 21794 =
@@ -943,8 +956,6 @@ test "a bad town or strength stops the run" with scenarios {
   }
 }
 
-const past_labasa = "CYCLONE 202607 001 2027010400 90000 13150 21794 {gales} 90024 13190 21794 =\n"
-
 test "ditto marks in the towns stop the run" with scenarios {
   dittos = """
     name,latitude,longitude,country
@@ -956,7 +967,7 @@ test "ditto marks in the towns stop the run" with scenarios {
 
   stderr = "cyclone: in the towns: a cell can't span lines, but a quote isn't closed, on line 3\n"
   command = each_command(asked => asked.reads_towns)
-  expect run_on(command, past_labasa, dittos) == CommandResult { exit_code: 2, stderr }
+  expect run_on(command, one_from_15_south, dittos) == CommandResult { exit_code: 2, stderr }
 }
 
 test "a quoted cell on one line may have commas and quotes" with scenarios {
@@ -968,7 +979,7 @@ test "a quoted cell on one line may have commas and quotes" with scenarios {
 
     """
 
-  expect run_on("shifts archive towns", past_labasa, quoted) == CommandResult { stdout }
+  expect run_on("shifts archive towns", one_from_15_south, quoted) == CommandResult { stdout }
 }
 
 // What a spare column of the towns may hold.
@@ -1030,7 +1041,7 @@ test "each line of the towns is one town, or the first cell to span lines stops 
     text.add("{spares[0]},{middle},{spares[1]}{end}")
   }
 
-  ran = run_on("winds archive towns", past_labasa, text)
+  ran = run_on("winds archive towns", one_from_15_south, text)
 
   // The first fault is reported, unless a cell spans lines while the text is still CSV.
   still_csv = faults[..faults.find_where(found => found.0 is :text_after_quote) else faults.size]
@@ -1152,13 +1163,11 @@ test "any other text after an = leaves the advisory kept" with scenarios {
     == CommandResult { exit_code: 1, stdout, stderr }
 }
 
-const before_labasa = "CYCLONE 202607 001 2027010400 90000 13140 21794 {gales} 90024 13180 21794 ="
-
 fn missing(numbers: Str) -> Text { "cyclone: storm 202607 {numbers}: missing\n" }
 
 test "a lost advisory doesn't pass as a clean run" with scenarios {
   text = """
-    {before_labasa}
+    {one_from_14_south}
     CYCLONE 202607 003 2027010412 90000 13152 21794 90024 13192 21794 =
     """
 
@@ -1176,8 +1185,7 @@ test "a lost advisory doesn't pass as a clean run" with scenarios {
 
 test "a mistyped storm number doesn't start a new storm in silence" with scenarios {
   text = """
-    {before_labasa}
-    CYCLONE 202607 002 2027010406 90000 13148 21794 90024 13188 21794 =
+    {two_from_14_south}
     CYCLONE 202670 003 2027010412 90000 13152 21794 {gales} 90024 13192 21794 =
     """
 
@@ -1235,11 +1243,6 @@ test "every command warns once of each run of missing numbers, and then exits wi
   expect not ran.stdout.is_empty()
 }
 
-const toward_labasa = """
-  {before_labasa}
-  CYCLONE 202607 002 2027010406 90000 13148 21794 90024 13188 21794 =
-  """
-
 test "a row of empty cells is blank, however many it has" with scenarios {
   places = """
     name,latitude,longitude,note
@@ -1260,7 +1263,7 @@ test "a row of empty cells is blank, however many it has" with scenarios {
 
     """
 
-  expect run_on("shifts archive towns", toward_labasa, places) == CommandResult { stdout }
+  expect run_on("shifts archive towns", two_from_14_south, places) == CommandResult { stdout }
 }
 
 test "the heading is the first row that isn't blank" with scenarios {
@@ -1272,11 +1275,11 @@ test "the heading is the first row that isn't blank" with scenarios {
     """
 
   places = "\u{feff},,\r\n\r\n,\r\nname,latitude,longitude\r\nLabasa,-16.43,179.38\r\n"
-  expect run_on("shifts archive towns", toward_labasa, places) == CommandResult { stdout }
+  expect run_on("shifts archive towns", two_from_14_south, places) == CommandResult { stdout }
 }
 
 test "blank rows still count in line numbers" with scenarios {
   places = ",,\nname,latitude,longitude\n,\nLabasa,-16.43,179.38\nSavusavu,,\n"
-  ran = run_on("winds archive towns", toward_labasa, places)
+  ran = run_on("winds archive towns", two_from_14_south, places)
   expect (ran.exit_code, ran.stdout) == (2, "") and ran.stderr.ends_with("on line 5\"\n")
 }

@@ -1,5 +1,6 @@
 import ./archive
 import ./exposure { Exposure }
+import ./helpers { minute }
 
 // Each has winds that reach 100 miles all around. The town is on the date line at the equator,
 // 300.2 miles from `west` and from `east`.
@@ -52,8 +53,6 @@ test "at a shared time, the record runs up to the first point and goes on from t
 test "a storm with any misdated advisory has no record" {
   expect of(storm_of([(1, 0, west), (2, 6, west), (4, 5, west)]), town, :gale) is none
 }
-
-fn minute(count: Int) -> Moment { Moment.epoch() + 1m * count }
 
 test "an actual arrival goes by the record from that minute on" {
   storm =

@@ -1,4 +1,4 @@
-fn hour(count: Int) -> Moment { Moment.epoch() + 1h * count }
+import ./helpers { hour }
 
 // The forecast ends at hour 24, and the record at hour 12 unless it's given.
 fn judged(predicted: Arrival, actual: Arrival?, last: Int = 12) -> Verdict? {

@@ -64,18 +64,24 @@ def longest_storms():
             yield Advisory(storm, number, issued, points)
 
 
-def run(command, file, *arguments):
-    ran = subprocess.run([os.environ["PROGRAM"], command, file, *arguments], capture_output=True, text=True)
-    due = (1, "cyclone: storm 999999 advisories 001 to 998: missing\n") if file == "longest.txt" else (0, "")
-    assert (ran.returncode, ran.stderr) == due, (command, file, ran.returncode, ran.stderr)
-    return ran.stdout.splitlines()
+class Archive:
+    """An archive's file, and the warnings that every command has to give for it."""
 
+    def __init__(self, file, advisories, warnings=""):
+        self.file, self.advisories, self.warnings = file, advisories, warnings
+        Path(file).write_bytes(encode(advisories))
 
-def timed_rows(*arguments):
-    """Returns the cells of a command's rows, and the processor time that it took."""
-    before = os.times().children_user
-    lines = run(*arguments)
-    return [re.split("  +", line) for line in lines[1:]], os.times().children_user - before
+    def run(self, command, *arguments):
+        ran = subprocess.run([os.environ["PROGRAM"], command, self.file, *arguments], capture_output=True, text=True)
+        due = (1 if self.warnings else 0, self.warnings)
+        assert (ran.returncode, ran.stderr) == due, (command, self.file, ran.returncode, ran.stderr)
+        return ran.stdout.splitlines()
+
+    def timed_rows(self, command, *options):
+        """Returns the cells of a command's rows for the towns, and the processor time that it took."""
+        before = os.times().children_user
+        lines = self.run(command, "towns.csv", *options)
+        return [re.split("  +", line) for line in lines[1:]], os.times().children_user - before
 
 
 def is_short_stay(row):
@@ -85,32 +91,32 @@ def is_short_stay(row):
     return datetime.fromisoformat(row[5]) - datetime.fromisoformat(row[4]) < timedelta(minutes=1439)
 
 
-def check(file, advisories):
-    Path(file).write_bytes(encode(advisories))
-    assert len(run("decode", file)) == 1 + sum(len(each.points) for each in advisories)
-    assert run("compare", file)[0].startswith(f"The readers agree on every field of {len(advisories):,} ")
+def check(archive):
+    file, advisories = archive.file, archive.advisories
+    assert len(archive.run("decode")) == 1 + sum(len(each.points) for each in advisories)
+    assert archive.run("compare")[0].startswith(f"The readers agree on every field of {len(advisories):,} ")
 
     # A town has an arrival in just those advisories that give it a spell.
-    spells, spells_time = timed_rows("winds", file, "towns.csv")
+    spells, spells_time = archive.timed_rows("winds")
     with_spell = {tuple(row[:3]) for row in spells}
-    shifts, shifts_time = timed_rows("shifts", file, "towns.csv")
+    shifts, shifts_time = archive.timed_rows("shifts")
     with_arrival = {tuple(row[:3]) for row in shifts if row[4] != "none"}
     assert with_spell and with_spell == with_arrival
 
     # The longest --lasting only takes out short stays, and the arrivals go by the spells that are left.
-    lasting, lasting_time = timed_rows("winds", file, "towns.csv", "--lasting", "1440")
+    lasting, lasting_time = archive.timed_rows("winds", "--lasting", "1440")
     kept = set(map(tuple, lasting))
     assert lasting == [row for row in spells if tuple(row) in kept]
     assert all(is_short_stay(row) for row in spells if tuple(row) not in kept)
-    late, late_time = timed_rows("shifts", file, "towns.csv", "--lasting", "1440")
+    late, late_time = archive.timed_rows("shifts", "--lasting", "1440")
     assert {tuple(row[:3]) for row in late if row[4] != "none"} == {row[:3] for row in kept}
     assert lasting_time < 2 * spells_time + 1 and late_time < 2 * shifts_time + 1, (file, lasting_time, late_time)
 
     # Every arrival that's still to come is verified, and the summary counts each row.
-    verdicts, verify_time = timed_rows("verify", file, "towns.csv")
+    verdicts, verify_time = archive.timed_rows("verify")
     predicted = [row[:3] + [row[4]] for row in shifts if row[4] not in ("none", "already inside")]
     assert [row[:3] + [row[5]] for row in verdicts if row[5] != "none"] == predicted
-    totals, summary_time = timed_rows("verify", file, "towns.csv", "--summary")
+    totals, summary_time = archive.timed_rows("verify", "--summary")
     counted = Counter({row[0]: sum(map(int, [row[1], *row[3:]])) for row in totals})
     assert counted == Counter([row[1] for row in verdicts] + ["all towns"] * len(verdicts))
     assert max(verify_time, summary_time) < 3 * shifts_time + 1, (file, shifts_time, verify_time, summary_time)
@@ -118,12 +124,12 @@ def check(file, advisories):
 
 towns = [f"T{at},{rng.uniform(0, 40):.2f},{wrapped(rng.randint(1100, 2100)) / 10}\n" for at in range(200)]
 Path("towns.csv").write_text("name,latitude,longitude\n" + "".join(towns))
-check("season.txt", list(busy_season()))
-check("longest.txt", [longest_advisory()])
-check("storms.txt", list(longest_storms()))
+check(Archive("season.txt", list(busy_season())))
+check(Archive("longest.txt", [longest_advisory()], "cyclone: storm 999999 advisories 001 to 998: missing\n"))
+check(Archive("storms.txt", list(longest_storms())))
 
 # No calm minute ends the search from any of these stays, and none of them is a brush.
-Path("flickering.txt").write_bytes(encode([flickering_advisory()]))
-plain, plain_time = timed_rows("shifts", "flickering.txt", "towns.csv")
-late, late_time = timed_rows("shifts", "flickering.txt", "towns.csv", "--lasting", "1440")
+flickering = Archive("flickering.txt", [flickering_advisory()])
+plain, plain_time = flickering.timed_rows("shifts")
+late, late_time = flickering.timed_rows("shifts", "--lasting", "1440")
 assert late == plain and late_time < 2 * plain_time + 1, (plain_time, late_time)
