@@ -2,9 +2,11 @@
 import sim
 import server/scenarios { CommandResult }
 import ./advisory { Advisory }
-
-const heading = "name,latitude,longitude\n"
-const coast = "{heading}Nuku'alofa,-21.14,-175.20\nPort Vila,-17.73,168.32\n"
+import ./end_to_end/fixtures {
+  along_the_equator, back_and_forth, coast, flagged_at, four_towns, gales, heading, labasa, missing,
+  moala_and_apia, on_the_edge, on_the_line, one_from_14_south, one_from_15_south, season,
+  season_flag, short, slashed_behind, two_from_14_south, wrong_year, wrong_year_warning,
+}
 
 // Runs one command line on a new machine, whose files `archive` and `towns` hold these texts.
 fn run_on(line: Str, advisories: Str, places: Str = coast) -> CommandResult {
@@ -28,13 +30,6 @@ table Asked | line: Str                        | reads_towns: Bool | lists_advis
 
 fn each_command(applies: fn(Asked) -> Bool) -> Str { each(Asked.all.filter(applies)).line }
 
-const short = """
-  CYCLONE 202607 001 2027010418
-  90000 13165 21792 31120 32150 33/// 34080 51040 52050 53030 54000
-  90012 15172 21789 31140 =
-
-  """
-
 const short_decoded = """
   storm   adv  time (UTC)        hour    lat     lon  34NE  34SE  34SW  34NW  50NE  50SE  50SW  50NW  64NE  64SE  64SW  64NW
   202607  001  2027-01-04 18:00     0  16.5S  179.2E   120   150     ?    80    40    50    30     0    *?    *?    *?    *?
@@ -55,26 +50,12 @@ test "a damaged advisory is reported, and the rest are still read" with scenario
   }
 }
 
-const season: Str = embed "../sample/season.txt"
-
-const season_flag =
-  "cyclone: storm 202607 advisory 003, hour 24, SE: flagged: 64 kt reaches farther than 50 kt\n"
-
 test "a flagged advisory is warned of, and marked in the table" with scenarios {
   command = each_command(asked => asked.lists_advisories)
   ran = run_on(command, season)
   expect ran.exit_code == 1 and ran.stderr == season_flag
   expect ran.stdout.contains(" 003! ")
   expect ran.stdout.lines().all(row => row.contains("!") == row.contains(" 003"))
-}
-
-// The stronger wind reaches too far at just one of three points.
-fn flagged_at(hour: Int) -> Text {
-  points = [0, 12, 24].map(at => {
-    "90{at.zero_pad(3)} 13165 21792 34050 54{if at == hour { "051" } else { "050" }}"
-  })
-
-  "CYCLONE 202607 001 2027010400 {points.join(" ")} =\n"
 }
 
 fn flag_at(hour: Int) -> Text {
@@ -285,8 +266,6 @@ test "shifts tabulates the sample season" with scenarios {
     == CommandResult { exit_code: 1, stdout, stderr: season_flag }
 }
 
-const on_the_line = "{heading}Line,0,180\n"
-
 // At 30.02 knots, winds that reach 100 miles ahead take 401 minutes to cover the other 200.2.
 test "a shift spans a missing advisory, but never two storms" with scenarios {
   text = """
@@ -363,32 +342,6 @@ test "shifts works out the winds that --knots asks for" with scenarios {
     "202601  Line  002  {shift}  2027-01-01 {second}",
   ]
 }
-
-const moala_and_apia = "{heading}Moala,-18.6,179.4\nApia,-13.83,-171.76\n"
-const gales = "31060 32060 33060 34060 51000 52000 53000 54000 61000 62000 63000 64000"
-
-// These storms head south along Labasa's meridian. Each name says how many advisories there are,
-// and at what latitude the first one starts.
-const one_from_15_south =
-  "CYCLONE 202607 001 2027010400 90000 13150 21794 {gales} 90024 13190 21794 =\n"
-
-const one_from_14_south =
-  "CYCLONE 202607 001 2027010400 90000 13140 21794 {gales} 90024 13180 21794 ="
-
-const two_from_14_south = """
-  {one_from_14_south}
-  CYCLONE 202607 002 2027010406 90000 13148 21794 90024 13188 21794 =
-  """
-
-const wrong_year = """
-  CYCLONE 202607 001 2027010400 90000 13140 21794 {gales} 90024 13180 21794 =
-  CYCLONE 202607 002 2027010406 90000 13148 21794 90024 13188 21794 =
-  CYCLONE 202607 003 2026010412 90000 13157 21794 90024 13197 21794 =
-  CYCLONE 202607 004 2027010418 90000 13165 21794 90024 13205 21794 =
-  CYCLONE 202607 005 2027010500 90000 13173 21794 90024 13213 21794 =
-  """
-
-const wrong_year_warning = "cyclone: storm 202607 advisory 003: misdated: 2026-01-04 12:00 is before advisory 002's 2027-01-04 06:00\n"
 
 test "a mistyped date doesn't pass as a shift" with scenarios {
   stdout = """
@@ -759,17 +712,6 @@ test "an empty archive is still summed up, and towns that share a name stay apar
   expect run_on("verify archive towns --summary", "", places) == CommandResult { stdout }
 }
 
-const along_the_equator = """
-  CYCLONE 202607 001 2027010400
-  90000 11000 21600 {gales}
-  90012 11000 21624
-  90024 11000 21648 =
-
-  """
-
-const four_towns =
-  "{heading}Direct,0.1,162.5\nEdge,0.994,162.4\nFringe,-0.9942,163.0017\nFar,5,162.5\n"
-
 test "winds keeps a stay that lasts just long enough, and leaves out a shorter one" with scenarios {
   stdout = """
     storm   town    adv  34 kt   from (UTC)        through
@@ -782,21 +724,6 @@ test "winds keeps a stay that lasts just long enough, and leaves out a shorter o
     == CommandResult { stdout }
 }
 
-const back_and_forth = """
-  CYCLONE 202607 001 2027010400
-  90000 11000 21600 {gales}
-  90012 11000 21624
-  90024 11000 21600
-  90036 11010 21612 =
-  CYCLONE 202607 002 2027010406
-  90000 11000 21600
-  90012 11000 21624
-  90024 11000 21600 =
-
-  """
-
-const on_the_edge = "{heading}Edge,0.997,161.2\n"
-
 test "winds never adds separate stays together" with scenarios {
   stdout = """
     storm   town  adv  34 kt   from (UTC)        through
@@ -807,13 +734,6 @@ test "winds never adds separate stays together" with scenarios {
   expect run_on("winds archive towns --lasting 60", back_and_forth, on_the_edge)
     == CommandResult { stdout }
 }
-
-// In 002, the town passes into the slashed quarter while it's inside.
-const slashed_behind = """
-  CYCLONE 202607 001 2027010400 90000 11000 21600 {gales} 90012 11000 21624 =
-  CYCLONE 202607 002 2027010400 90000 11000 21600 34/// 90012 11000 21624 =
-
-  """
 
 test "winds keeps a short stay that may go on through unknown minutes" with scenarios {
   stdout = """
@@ -1003,7 +923,6 @@ table SpanningCell   | text: Str {
 type TownLine { spares: [SoundCell; 2], follows_blank: Bool, ends_in_crlf: Bool }
 type SpareIndex = Int where 0 <= it < 12
 type Spans = List<(SpareIndex, SpanningCell)> where it.size <= 3
-
 type QuoteFault = spans_lines | one_cell | text_after_quote
 
 // An open left cell doesn't span lines after all, if a quote in the right one closes it.
@@ -1061,8 +980,6 @@ test "a missing file or command stops the run" with scenarios {
     == CommandResult { exit_code: 2, stderr: "cyclone: \"x\": no such file or folder\n" }
   expect run_on("", "").exit_code == 2
 }
-
-const labasa = "{heading}Labasa,-16.43,179.38\n"
 
 fn goes_on(line: Int) -> Text {
   "cyclone: line {line}: rejected: the advisory goes on after its =\n"
@@ -1162,8 +1079,6 @@ test "any other text after an = leaves the advisory kept" with scenarios {
   expect run_on("shifts archive towns", text, labasa)
     == CommandResult { exit_code: 1, stdout, stderr }
 }
-
-fn missing(numbers: Str) -> Text { "cyclone: storm 202607 {numbers}: missing\n" }
 
 test "a lost advisory doesn't pass as a clean run" with scenarios {
   text = """
