@@ -1,15 +1,16 @@
-// These tests run the real main on a simulated machine.
+// These tests, and those in end_to_end/, run the real main on a simulated machine. This file says
+// how, and tests the command line.
 import sim
 import server/scenarios { CommandResult }
 import ./advisory { Advisory }
 import ./end_to_end/fixtures {
   along_the_equator, back_and_forth, coast, flagged_at, four_towns, gales, heading, labasa, missing,
-  moala_and_apia, on_the_edge, on_the_line, one_from_14_south, one_from_15_south, season,
-  season_flag, short, slashed_behind, two_from_14_south, wrong_year, wrong_year_warning,
+  moala_and_apia, on_the_edge, on_the_line, one_from_14_south, season, season_flag, short,
+  slashed_behind, two_from_14_south, wrong_year, wrong_year_warning,
 }
 
 // Runs one command line on a new machine, whose files `archive` and `towns` hold these texts.
-fn run_on(line: Str, advisories: Str, places: Str = coast) -> CommandResult {
+pub fn run_on(line: Str, advisories: Str, places: Str = coast) -> CommandResult {
   var ran = CommandResult {}
   scenarios.run(main, autostart: false, files: [("archive", advisories), ("towns", places)], () => {
     ran = scenarios.run_command(line)
@@ -19,16 +20,16 @@ fn run_on(line: Str, advisories: Str, places: Str = coast) -> CommandResult {
 }
 
 // Every way to ask for a table. Tests that apply to several commands choose them from here.
-table Asked | line: Str                        | reads_towns: Bool | lists_advisories: Bool | takes_lasting: Bool {
-  decode    | "decode archive"                 | false             | true                   | false
-  compare   | "compare archive"                | false             | false                  | false
-  winds     | "winds archive towns"            | true              | true                   | true
-  shifts    | "shifts archive towns"           | true              | true                   | true
-  verify    | "verify archive towns"           | true              | true                   | false
-  summary   | "verify archive towns --summary" | true              | false                  | false
+pub table Asked | line: Str                        | reads_towns: Bool | lists_advisories: Bool | takes_lasting: Bool {
+  decode        | "decode archive"                 | false             | true                   | false
+  compare       | "compare archive"                | false             | false                  | false
+  winds         | "winds archive towns"            | true              | true                   | true
+  shifts        | "shifts archive towns"           | true              | true                   | true
+  verify        | "verify archive towns"           | true              | true                   | false
+  summary       | "verify archive towns --summary" | true              | false                  | false
 }
 
-fn each_command(applies: fn(Asked) -> Bool) -> Str { each(Asked.all.filter(applies)).line }
+pub fn each_command(applies: fn(Asked) -> Bool) -> Str { each(Asked.all.filter(applies)).line }
 
 const short_decoded = """
   storm   adv  time (UTC)        hour    lat     lon  34NE  34SE  34SW  34NW  50NE  50SE  50SW  50NW  64NE  64SE  64SW  64NW
@@ -863,118 +864,6 @@ test "an empty archive gives just a heading" with scenarios {
   expect ran.exit_code == 0 and ran.stdout.lines().size == 1
 }
 
-test "a bad town or strength stops the run" with scenarios {
-  expect run_on("winds archive towns --knots 40", short) == CommandResult {
-    exit_code: 2,
-    stderr: "cyclone: --knots: must be 34, 50 or 64 (see --help)\n",
-  }
-
-  places = "{coast}Nowhere,91,0\n"
-  expect run_on("winds archive towns", short, places) == CommandResult {
-    exit_code: 2,
-    stderr: "cyclone: in the towns: \"latitude: must be -90 to 90, on line 4\"\n",
-  }
-}
-
-test "ditto marks in the towns stop the run" with scenarios {
-  dittos = """
-    name,latitude,longitude,country
-    Suva,-18.14,178.44,Fiji
-    Nadi,-17.80,177.42,"
-    Labasa,-16.43,179.38,"
-
-    """
-
-  stderr = "cyclone: in the towns: a cell can't span lines, but a quote isn't closed, on line 3\n"
-  command = each_command(asked => asked.reads_towns)
-  expect run_on(command, one_from_15_south, dittos) == CommandResult { exit_code: 2, stderr }
-}
-
-test "a quoted cell on one line may have commas and quotes" with scenarios {
-  quoted =
-    "name,latitude,longitude,note\r\n\"Moala, Lau\",-18.6,179.4,\"the \"\"old\"\" jetty\"\r\n"
-  stdout = """
-    storm   town        adv  shift  arrival of 34 kt (UTC)
-    202607  Moala, Lau  001  first  2027-01-04 15:37
-
-    """
-
-  expect run_on("shifts archive towns", one_from_15_south, quoted) == CommandResult { stdout }
-}
-
-// What a spare column of the towns may hold.
-table SoundCell | text: Str {
-  empty         | ""
-  plain         | "Fiji"
-  quoted_empty  | `""`
-  quoted_comma  | `"Lau, Fiji"`
-  quoted_ditto  | `""""`
-}
-
-table SpanningCell   | text: Str {
-  ditto              | `"`
-  open_after_doubled | `"the ""old""`
-  line_feed          | "\"old\njetty\""
-  carriage_return    | "\"old\rjetty\""
-  both               | "\"old\r\n\r\njetty\""
-}
-
-// A line has a spare cell at each end, and may come after a blank one.
-type TownLine { spares: [SoundCell; 2], follows_blank: Bool, ends_in_crlf: Bool }
-type SpareIndex = Int where 0 <= it < 12
-type Spans = List<(SpareIndex, SpanningCell)> where it.size <= 3
-type QuoteFault = spans_lines | one_cell | text_after_quote
-
-// An open left cell doesn't span lines after all, if a quote in the right one closes it.
-fn quote_fault(left: Str, right: Str) -> QuoteFault {
-  is_closed = left.count(`"`) % 2 == 1 and right.replace(`""`, "").starts_with(`"`)
-  if not is_closed { :spans_lines } else if right == `"` { :one_cell } else { :text_after_quote }
-}
-
-test "each line of the towns is one town, or the first cell to span lines stops the run" (
-  lines: [TownLine; 6],
-  spans: Spans,
-  has_mark: Bool,
-) with scenarios {
-  spanning = Map.of_pairs(spans)
-  var text = if has_mark { "\u{feff}" } else { "" }, faults = List<(QuoteFault, Int)>()
-  for at, line in lines {
-    end = if line.ends_in_crlf { "\r\n" } else { "\n" }
-    if line.follows_blank { text.add(end) }
-
-    var spares = if at == 0 {
-      ["left", "right"]
-    } else {
-      [line.spares[0].text, line.spares[1].text]
-    }
-
-    for side in 0..2 {
-      if spanning.get(2 * at + side) is some(cell) { spares[side] = cell.text }
-    }
-
-    if spanning.has(2 * at) or spanning.has(2 * at + 1) {
-      faults.push((quote_fault(spares[0], spares[1]), text.count("\n") + 1))
-    }
-
-    middle = if at == 0 { "name,latitude,longitude" } else { "T{at},-15,179.4" }
-    text.add("{spares[0]},{middle},{spares[1]}{end}")
-  }
-
-  ran = run_on("winds archive towns", one_from_15_south, text)
-
-  // The first fault is reported, unless a cell spans lines while the text is still CSV.
-  still_csv = faults[..faults.find_where(found => found.0 is :text_after_quote) else faults.size]
-  reported = still_csv.first_where(found => found.0 is :spans_lines) else faults.first()
-  if reported is some((fault, line)) {
-    expect (ran.exit_code, ran.stdout) == (2, "")
-    expect ran.stderr.contains("span lines") == (fault is :spans_lines)
-    expect ["\n", "\"", " "].any(next => ran.stderr.contains("on line {line}{next}"))
-  } else {
-    expect (ran.exit_code, ran.stderr) == (0, "")
-    expect ran.stdout.lines()[1..].map(row => row[8..10]) == ["T1", "T2", "T3", "T4", "T5"]
-  }
-}
-
 test "a missing file or command stops the run" with scenarios {
   expect run_on("decode x", "")
     == CommandResult { exit_code: 2, stderr: "cyclone: \"x\": no such file or folder\n" }
@@ -1156,45 +1045,4 @@ test "every command warns once of each run of missing numbers, and then exits wi
   expect ran.stderr.lines().filter(line => not line.contains("rejected")) == stderr.lines()
   expect ran.exit_code == if ran.stderr.is_empty() { 0 } else { 1 }
   expect not ran.stdout.is_empty()
-}
-
-test "a row of empty cells is blank, however many it has" with scenarios {
-  places = """
-    name,latitude,longitude,note
-    Labasa,-16.43,179.38,x
-    ,,
-    ""
-    ,"",,,,
-    Savusavu,-16.78,179.33,
-    ,
-    """
-
-  stdout = """
-    storm   town      adv  shift       arrival of 34 kt (UTC)
-    202607  Labasa    001  first       2027-01-04 08:36
-    202607  Labasa    002  1h12 later  2027-01-04 09:48
-    202607  Savusavu  001  first       2027-01-04 10:42
-    202607  Savusavu  002  1h12 later  2027-01-04 11:54
-
-    """
-
-  expect run_on("shifts archive towns", two_from_14_south, places) == CommandResult { stdout }
-}
-
-test "the heading is the first row that isn't blank" with scenarios {
-  stdout = """
-    storm   town    adv  shift       arrival of 34 kt (UTC)
-    202607  Labasa  001  first       2027-01-04 08:36
-    202607  Labasa  002  1h12 later  2027-01-04 09:48
-
-    """
-
-  places = "\u{feff},,\r\n\r\n,\r\nname,latitude,longitude\r\nLabasa,-16.43,179.38\r\n"
-  expect run_on("shifts archive towns", two_from_14_south, places) == CommandResult { stdout }
-}
-
-test "blank rows still count in line numbers" with scenarios {
-  places = ",,\nname,latitude,longitude\n,\nLabasa,-16.43,179.38\nSavusavu,,\n"
-  ran = run_on("winds archive towns", two_from_14_south, places)
-  expect (ran.exit_code, ran.stdout) == (2, "") and ran.stderr.ends_with("on line 5\"\n")
 }
