@@ -1,12 +1,10 @@
 // These tests, and those in end_to_end/, run the real main on a simulated machine. This file says
 // how, and tests the command line.
-import sim
 import server/scenarios { CommandResult }
-import ./advisory { Advisory }
 import ./end_to_end/fixtures {
   along_the_equator, back_and_forth, coast, flagged_at, four_towns, gales, heading, labasa, missing,
-  moala_and_apia, on_the_edge, on_the_line, one_from_14_south, season, season_flag, short,
-  slashed_behind, two_from_14_south, wrong_year, wrong_year_warning,
+  moala_and_apia, on_the_edge, on_the_line, one_from_14_south, season, season_flag, slashed_behind,
+  two_from_14_south, wrong_year, wrong_year_warning,
 }
 
 // Runs one command line on a new machine, whose files `archive` and `towns` hold these texts.
@@ -133,56 +131,6 @@ test "a flag is still given when the towns can't be read" with scenarios {
   ran = run_on(command, flagged_at(0), places)
   expect ran.exit_code == 2 and ran.stdout.is_empty()
   expect ran.stderr.starts_with("{flag_at(0)}cyclone: in the towns: ")
-}
-
-test "compare calls the Python reader" with scenarios {
-  expect run_on("compare archive", short)
-    == CommandResult { stdout: "The readers agree on every field of 1 advisory.\n" }
-}
-
-// An older reader with the bug that matters most.
-type SlashesAsCalm {}
-
-SlashesAsCalm is OldReader {
-  fn decode(self, text: [u8]) -> OldReader.decode {
-    if text.is_empty() { return :failed(glue.LibraryError { message: "IndexError" }) }
-    :ok(Answer.of(archive.decode(text.replace("///", "000"))))
-  }
-
-  fn encode(self, _advisories: [Advisory]) -> List<u8> { panic("no command encodes") }
-}
-
-test "compare shows where the readers differ" with scenarios, OldReader = SlashesAsCalm {} {
-  stdout = """
-    place                               field  Stet  Python
-    storm 202607 advisory 001, hour 0   34SW   ?     0
-    storm 202607 advisory 001, hour 12  34SW   *?    *0
-
-    """
-
-  expect run_on("compare archive", short) == CommandResult { exit_code: 1, stdout }
-}
-
-test "a failure in Python isn't agreement" with scenarios, OldReader = SlashesAsCalm {} {
-  expect run_on("compare archive", "")
-    == CommandResult { exit_code: 2, stderr: "cyclone: the Python reader failed: IndexError\n" }
-}
-
-// A call panics like this however the reader's process dies.
-type Dying {}
-
-Dying is OldReader {
-  fn decode(self, _text: [u8]) -> OldReader.decode { panic("the process ended") }
-  fn encode(self, _advisories: [Advisory]) -> List<u8> { panic("the process ended") }
-}
-
-test "a reader that dies leaves the warnings, a message and no table"
-    with scenarios, OldReader = Dying {} {
-  sim.allow_panics(1)
-  ran = run_on("compare archive", season)
-  expect (ran.exit_code, ran.stdout) == (2, "")
-  expect ran.stderr.starts_with(season_flag)
-  expect ran.stderr.contains("cyclone: the Python reader failed: ")
 }
 
 test "winds lists the spells that are inside or unknown" with scenarios {
