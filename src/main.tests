@@ -1,7 +1,7 @@
 // These tests, and those in end_to_end/, run the real main on a simulated machine. This file says
 // how, and tests the command line.
 import server/scenarios { CommandResult }
-import ./end_to_end/fixtures { along_the_equator, coast, four_towns }
+import ./end_to_end/fixtures { along_the_equator, coast, four_towns, heading, short }
 
 // Runs one command line on a new machine, whose files `archive` and `towns` hold these texts.
 pub fn run_on(line: Str, advisories: Str, places: Str = coast) -> CommandResult {
@@ -24,6 +24,17 @@ pub table Asked | line: Str                        | reads_towns: Bool | lists_a
 }
 
 pub fn each_command(applies: fn(Asked) -> Bool) -> Str { each(Asked.all.filter(applies)).line }
+
+const flagged = "CYCLONE 202607 001 2027010400 90000 13150 21794 31040 51050 =\n"
+
+test "a bad --knots stops the run before any warning" with scenarios {
+  twins = "{heading}Twin,0.1,162.5\nTwin,10,10\n"
+  command = each_command(asked => asked.reads_towns)
+  expect run_on("{command} --knots 40", each(short, flagged), twins) == CommandResult {
+    exit_code: 2,
+    stderr: "cyclone: --knots: must be 34, 50 or 64 (see --help)\n",
+  }
+}
 
 test "--lasting is a whole number from 1 to 1440" with scenarios {
   minutes = each("0", "1441", "-5", "1.5", "1h", "")
@@ -48,4 +59,14 @@ test "a missing file or command stops the run" with scenarios {
   expect run_on("decode x", "")
     == CommandResult { exit_code: 2, stderr: "cyclone: \"x\": no such file or folder\n" }
   expect run_on("", "").exit_code == 2
+}
+
+test "an absent file of towns stops the run after the warnings" with scenarios {
+  stderr = """
+    cyclone: storm 202607 advisory 001, hour 0, NE: flagged: 50 kt reaches farther than 34 kt
+    cyclone: "absent.csv": no such file or folder
+
+    """
+
+  expect run_on("shifts archive absent.csv", flagged) == CommandResult { exit_code: 2, stderr }
 }

@@ -14,6 +14,57 @@ test "decode tells given, restored, calm and unknown distances apart" with scena
   expect run_on("decode archive", short) == CommandResult { stdout: short_decoded }
 }
 
+test "decode sorts the advisories, restores across them and runs over the year's end"
+    with scenarios {
+  text = """
+    CYCLONE 202607 002 2027123118
+    90000 17152 21795 32070
+    90012 11160 21790 33045 =
+    CYCLONE 202607 001 2027123112
+    90000 17150 21785 31120 32100 33/// 34000 51040 52030 53000 54000
+    90012 17155 21800 31140 51/// =
+    """
+
+  stdout = """
+    storm   adv  time (UTC)        hour    lat     lon  34NE  34SE  34SW  34NW  50NE  50SE  50SW  50NW  64NE  64SE  64SW  64NW
+    202607  001  2027-12-31 12:00     0  15.0N  178.5W   120   100     ?     0    40    30     0     0    *?    *?    *?    *?
+    202607  001  2028-01-01 00:00    12  15.5N  180.0W   140  *100    *?    *0     ?   *30    *0    *0    *?    *?    *?    *?
+    202607  002  2027-12-31 18:00     0  15.2N  179.5W  *120    70    *?    *0   *40   *30    *0    *0    *?    *?    *?    *?
+    202607  002  2028-01-01 06:00    12  16.0N  179.0E  *120   *70    45    *0   *40   *30    *0    *0    *?    *?    *?    *?
+
+    """
+
+  expect run_on("decode archive", text) == CommandResult { stdout }
+}
+
+test "repeated advisories are left out of decode's table, and nothing is restored from them"
+    with scenarios {
+  text = """
+    CYCLONE 202607 001 2027010400 90000 13150 21794 {gales} =
+    CYCLONE 202607 002 2027010406 90000 13155 21794 51070 =
+    CYCLONE 202607 003 2027010412 90000 13160 21794 31040 61050 =
+    CYCLONE 202607 002 2027010406 90000 13155 21794 =
+    """
+
+  stdout = """
+    storm   adv   time (UTC)        hour    lat     lon  34NE  34SE  34SW  34NW  50NE  50SE  50SW  50NW  64NE  64SE  64SW  64NW
+    202607  001   2027-01-04 00:00     0  15.0S  179.4E    60    60    60    60     0     0     0     0     0     0     0     0
+    202607  003!  2027-01-04 12:00     0  16.0S  179.4E    40    *?    *?    *?    *?    *?    *?    *?    50    *?    *?    *?
+
+    """
+
+  stderr = """
+    cyclone: line 2: rejected: another advisory has the same storm and number
+    cyclone: line 4: rejected: another advisory has the same storm and number
+    cyclone: storm 202607 advisory 002: missing
+    cyclone: storm 202607 advisory 003, hour 0, NE: flagged: 64 kt reaches farther than 34 kt
+    cyclone: storm 202607 advisory 002, hour 0, NE: flagged: 50 kt reaches farther than 34 kt
+
+    """
+
+  expect run_on("decode archive", text) == CommandResult { exit_code: 1, stdout, stderr }
+}
+
 test "a damaged advisory is reported, and the rest are still read" with scenarios {
   text = "CYCLONE 202607 002 20270\n{short}"
   expect run_on("decode archive", text) == CommandResult {

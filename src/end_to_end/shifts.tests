@@ -88,6 +88,32 @@ test "shifts has a row for every kind of change, and none while a town stays cle
   ]
 }
 
+test "shifts follows one town from not covered through ongoing to ended" with scenarios {
+  text = """
+    CYCLONE 202607 001 2027010400 90000 11000 21600 {gales} 90024 11000 21648 =
+    CYCLONE 202607 002 2027010403 90000 11000 21606 90006 11000 21618 =
+    CYCLONE 202607 003 2027010406 90000 11000 21612 90024 11000 21660 =
+    CYCLONE 202607 004 2027010415 90000 11000 21630 90006 11000 21642 =
+    CYCLONE 202607 005 2027010418 90000 11000 21636 90006 11000 21648 =
+    CYCLONE 202607 006 2027010500 90000 11000 21648 90006 11000 21660 =
+    CYCLONE 202607 007 2027010506 90000 11000 21660 =
+    """
+
+  stdout = """
+    storm   town  adv  shift        arrival of 34 kt (UTC)
+    202607  Near  001  first        2027-01-04 12:32
+    202607  Near  002  not covered  none
+    202607  Near  003  new          2027-01-04 12:32
+    202607  Near  004  arrived      already inside
+    202607  Near  005  ongoing      already inside
+    202607  Near  006  ended        none
+
+    """
+
+  places = "{heading}Near,0.1,163.5\n"
+  expect run_on("shifts archive towns", text, places) == CommandResult { stdout }
+}
+
 test "shifts works out the winds that --knots asks for" with scenarios {
   text = """
     CYCLONE 202601 001 2027010100

@@ -3,12 +3,7 @@ import server/scenarios { CommandResult }
 import ../main { each_command, run_on }
 import ./fixtures { coast, one_from_15_south, short, two_from_14_south }
 
-test "a bad town or strength stops the run" with scenarios {
-  expect run_on("winds archive towns --knots 40", short) == CommandResult {
-    exit_code: 2,
-    stderr: "cyclone: --knots: must be 34, 50 or 64 (see --help)\n",
-  }
-
+test "a bad town stops the run" with scenarios {
   places = "{coast}Nowhere,91,0\n"
   expect run_on("winds archive towns", short, places) == CommandResult {
     exit_code: 2,

@@ -226,6 +226,24 @@ test "the summary adds up all the storms, and rounds a half up" with scenarios {
     == CommandResult { exit_code: 1, stdout, stderr: one_storm_warning }
 }
 
+test "towns that share a name each have their own verdicts" with scenarios {
+  text = """
+    CYCLONE 202607 001 2027010400 90000 11000 21600 {gales} 90024 11000 21648 =
+    CYCLONE 202607 002 2027010412 90000 11000 21630 =
+    """
+
+  stdout = """
+    town       timed  mean error  missed  false alarms  unjudged
+    Twin       1      1h30        0       0             0
+    Twin       0      -           0       0             0
+    all towns  1      1h30        0       0             0
+
+    """
+
+  places = "{heading}Twin,0.1,162.5\nTwin,10,10\n"
+  expect run_on("verify archive towns --summary", text, places) == CommandResult { stdout }
+}
+
 test "an empty archive is still summed up, and towns that share a name stay apart" with scenarios {
   stdout = """
     town       timed  mean error  missed  false alarms  unjudged
