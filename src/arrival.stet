@@ -1,6 +1,7 @@
 // When an advisory has the winds reaching a town, and how that moved since the one before.
 import ./advisory { Advisory, Quarter, Strength }
 import ./exposure { Spell }
+import ./globe
 import ./stays { Lasting }
 import ./towns { Town }
 import ./track
@@ -31,10 +32,10 @@ pub fn predicted(
   claim every leg in track.legs(forecast) {
     every minute in 0..leg.minutes {
       if lasting == 1
-          and towns.keeps_pace(leg, town)
+          and globe.keeps_pace(leg, town)
           and implies_calm(result, forecast.time_of(leg.from) + 1m * minute) {
         exposure.seen(leg, minute, town, strength) is :outside and every quarter: Quarter {
-          if town.offset_from(leg.center(minute)).is_in(quarter) {
+          if globe.offset_of(town, leg.center(minute)).is_in(quarter) {
             leg.edge(minute, strength, quarter) is :known(_, _)
           }
         }
@@ -45,7 +46,7 @@ pub fn predicted(
   // At its arrival time, it's inside.
   claim every leg in track.legs(forecast) {
     every minute in 0..leg.minutes {
-      if towns.keeps_pace(leg, town) and result == :at(forecast.time_of(leg.from) + 1m * minute) {
+      if globe.keeps_pace(leg, town) and result == :at(forecast.time_of(leg.from) + 1m * minute) {
         exposure.seen(leg, minute, town, strength) is :inside
       }
     }

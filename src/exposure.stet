@@ -1,6 +1,7 @@
 // Works out, to the minute, when a town lies inside a forecast's winds.
 import ./advisory { Advisory, Miles, Quarter, Strength }
-import ./towns { Offset, Town, is_on_globe, is_within_reach, keeps_pace, top_speed }
+import ./globe { Offset, is_on_globe, is_within_reach, keeps_pace, top_speed }
+import ./towns { Town }
 import ./track { Edge, Leg, Minute }
 
 part proofs/exposure
@@ -83,7 +84,7 @@ pub spec fn says(spells: [Spell], moment: Moment, exposure: Exposure) -> Bool {
 pub spec fn seen(leg: Leg, minute: Minute, town: Town, strength: Strength) -> Exposure {
   require minute <= leg.minutes
 
-  exposure_at(leg, minute, town.offset_from(leg.center(minute)), strength)
+  exposure_at(leg, minute, globe.offset_of(town, leg.center(minute)), strength)
 }
 
 // The spells give each of the leg's minutes before `until` what a look at that minute would. That
@@ -152,7 +153,7 @@ pub inline fn add_leg(
   while minute < leg.minutes {
     invariant agrees(found, start, leg, minute, town, strength)
 
-    offset = town.offset_from(leg.center(minute))
+    offset = globe.offset_of(town, leg.center(minute))
     exposure = exposure_at(leg, minute, offset, strength)
     next = minute + steady_minutes(leg, minute, offset)
     prove every later in minute..next {

@@ -110,7 +110,7 @@ test "skipping steady minutes changes nothing" (case: Case) {
   for leg in track.legs(case.forecast()) {
     for minute in 0..leg.minutes {
       expected.push(
-        exposure_at(leg, minute, case.town().offset_from(leg.center(minute)), case.strength)
+        exposure_at(leg, minute, globe.offset_of(case.town(), leg.center(minute)), case.strength)
       )
     }
   }

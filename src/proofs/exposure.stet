@@ -192,14 +192,14 @@ proof fn keeps_exposure(
 
 proof fn skipping_is_safe(leg: Leg, minute: Minute, later: Minute, town: Town, strength: Strength) {
   require minute <= later < leg.minutes
-  require later < minute + steady_minutes(leg, minute, town.offset_from(leg.center(minute)))
+  require later < minute + steady_minutes(leg, minute, globe.offset_of(town, leg.center(minute)))
   claim if keeps_pace(leg, town) {
     seen(leg, later, town, strength) == seen(leg, minute, town, strength)
   }
 
   if keeps_pace(leg, town) and later > minute {
-    was = town.offset_from(leg.center(minute))
-    now = town.offset_from(leg.center(later))
+    was = globe.offset_of(town, leg.center(minute))
+    now = globe.offset_of(town, leg.center(later))
 
     // This is the one place that needs the fact of trigonometry.
     prove is_within_reach(was, now, top_speed(leg), later - minute)
