@@ -15,9 +15,15 @@ pub fn decode(text: Str) -> List<Town> {
   csv.decode<Town>(with_blank_rows_emptied(text), ',', csv.RecordOptions { trim_cells: true })
 }
 
-// `csv.decode` skips an empty line wherever it is, and still counts it. No cell may span lines
-// here.
+// Turns each blank row into an empty line, which `csv.decode` skips wherever it is, and still
+// counts.
 fn with_blank_rows_emptied(text: Str) -> Text {
+  // This takes each line for a row, so `first_open_cell` has to have ruled out cells that span
+  // lines.
+  proved require first_open_cell(text) is none
+
+  // `lines` drops a leading byte-order mark, and so does `csv.decode`. It's put back so that only
+  // one is dropped, and a second one is still part of the first row.
   mark = if text.starts_with("\u{feff}") { "\u{feff}" } else { "" }
   rows =
     text.lines().map(row => if row.split(',').all(cell => cell is "" | `""`) { "" } else { row })

@@ -13,6 +13,11 @@ test "an empty line is blank, and so is a spreadsheet's row of empty cells" {
     == ["A", "B"]
 }
 
+test "only one byte-order mark is dropped" {
+  expect decode("\u{feff}name,latitude,longitude\n").is_empty()
+  expect decode("\u{feff}\u{feff}name,latitude,longitude\n") fails csv.RecordError { line: 1, .. }
+}
+
 // Rows that only look blank.
 table NearlyBlank | text: Str {
   space           | " "
