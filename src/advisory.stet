@@ -24,11 +24,12 @@ pub type Miles = Int where 0 <= it <= 999           // Nautical miles.
 // This isn't an optional, so that an `else 0` can't turn an unknown distance into a calm one.
 pub type Distance = miles(Miles) | unknown
 
-// How far one wind reaches in one quarter. It's restored if its group was omitted.
-pub data Reach { distance: Distance, is_restored: Bool }
+// How far one wind reaches in one quarter. It's given if the point has a group for it, even a
+// slashed one. Otherwise its distance is unknown at first, and `archive.decode` restores it.
+pub data Reach { distance: Distance, is_given: Bool }
 
 pub fn Reach.text(self) -> Text {
-  mark = if @is_restored { "*" } else { "" }
+  mark = if @is_given { "" } else { "*" }
   match @distance {
     :miles(miles) => "{mark}{miles}"
     :unknown => "{mark}?"
@@ -38,7 +39,7 @@ pub fn Reach.text(self) -> Text {
 // A reach for each strength and quarter, in the order that `slot` gives.
 pub type Winds = [Reach; 12]
 
-pub const all_omitted: Winds = [Reach { distance: :unknown, is_restored: true }; 12]
+pub const all_omitted: Winds = [Reach { distance: :unknown, is_given: false }; 12]
 
 pub fn slot(strength: Strength, quarter: Quarter) -> Int {
   // No two winds share a slot, so one's distance is never taken for another's.

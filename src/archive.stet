@@ -39,7 +39,7 @@ spec fn is_restored(forecast: Advisory, coded: Advisory, archive: [Advisory]) ->
       or is_filled_in(
         start,
         coded.points[0].winds,
-        [Reach { distance: :unknown, is_restored: true }; 12],
+        [Reach { distance: :unknown, is_given: false }; 12],
       ))
 }
 
@@ -201,7 +201,7 @@ fn is_copy(a: Advisory, b: Advisory) -> Bool { a.storm == b.storm and a.number =
 spec fn is_filled_in(winds: Winds, coded: Winds, before: Winds) -> Bool {
   every slot in 0..12 {
     winds[slot].distance
-      == if coded[slot].is_restored { before[slot].distance } else { coded[slot].distance }
+      == if coded[slot].is_given { coded[slot].distance } else { before[slot].distance }
   }
 }
 
@@ -219,7 +219,7 @@ fn restored_points(coded: Advisory, previous: read Advisory?) -> List<Point> {
     is_filled_in(
       result[0].winds,
       coded.points[0].winds,
-      [Reach { distance: :unknown, is_restored: true }; 12],
+      [Reach { distance: :unknown, is_given: false }; 12],
     )
   }
 
@@ -248,7 +248,7 @@ fn restored_winds(coded: Winds, before: Winds) -> Winds {
 
   var winds = coded
   for slot in 0..winds.size {
-    if winds[slot].is_restored { winds[slot].distance = before[slot].distance }
+    if not winds[slot].is_given { winds[slot].distance = before[slot].distance }
   }
 
   winds

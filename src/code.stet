@@ -121,8 +121,8 @@ fn Reader.point(edit self, last_hour: Hour?) -> Point {
   var winds = advisory.all_omitted
   while @peek() != "=" and not @peek().starts_with("9") {
     (slot, distance) = read_wind(@next()) else fail @rejection(:bad_wind)
-    if not winds[slot].is_restored { fail @rejection(:repeated_wind) }
-    winds[slot] = Reach { distance, is_restored: false }
+    if winds[slot].is_given { fail @rejection(:repeated_wind) }
+    winds[slot] = Reach { distance, is_given: true }
   }
 
   Point { hour, latitude, longitude, winds }

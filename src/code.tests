@@ -14,10 +14,10 @@ test "the example in FORMAT.md" {
     == [(0, -165, 1792), (12, -172, -1789)]
 
   start = found.points[0]
-  expect start.reach(:gale, :southeast) == Reach { distance: :miles(150), is_restored: false }
-  expect start.reach(:gale, :southwest) == Reach { distance: :unknown, is_restored: false }
-  expect start.reach(:storm, :northwest) == Reach { distance: :miles(0), is_restored: false }
-  expect start.reach(:hurricane, :northeast) == Reach { distance: :unknown, is_restored: true }
+  expect start.reach(:gale, :southeast) == Reach { distance: :miles(150), is_given: true }
+  expect start.reach(:gale, :southwest) == Reach { distance: :unknown, is_given: true }
+  expect start.reach(:storm, :northwest) == Reach { distance: :miles(0), is_given: true }
+  expect start.reach(:hurricane, :northeast) == Reach { distance: :unknown, is_given: false }
 }
 
 test "the northern half of the globe, to its edges" {

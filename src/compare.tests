@@ -19,8 +19,7 @@ test "each field of a point is compared" {
   expect reported_in_point((edit point) => point.latitude = -5) == ["lat: 20.5S, 0.5S"]
   expect reported_in_point((edit point) => point.longitude = 1765) == ["lon: 176.5W, 176.5E"]
   expect reported_in_point((edit point) => point.winds[11].distance = :unknown) == ["64NW: *15, *?"]
-  expect reported_in_point((edit point) => point.winds[0].is_restored = false)
-    == ["34NE: *110, 110"]
+  expect reported_in_point((edit point) => point.winds[0].is_given = true) == ["34NE: *110, 110"]
 }
 
 test "an advisory's time and length are compared" {

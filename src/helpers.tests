@@ -16,7 +16,7 @@ pub fn forecast_of(points: Str) -> Advisory {
 
 pub fn winds_of(distances: [Distance]) -> Winds {
   var winds = advisory.all_omitted
-  for slot, distance in distances { winds[slot] = Reach { distance, is_restored: false } }
+  for slot, distance in distances { winds[slot] = Reach { distance, is_given: true } }
   winds
 }
 

@@ -29,7 +29,7 @@ def to_stet(point):
     for slot in SLOTS:
         reach = point.winds[slot]
         distance = Distance.unknown if reach.miles is None else Distance.miles(reach.miles)
-        winds.append(Reach(distance, reach.is_restored))
+        winds.append(Reach(distance, is_given=not reach.is_restored))
     return Point(point.hour, point.latitude, point.longitude, winds)
 
 

@@ -136,7 +136,7 @@ fn as_sent(forecast: Advisory) -> Advisory {
   var sent = forecast
   for edit point in sent.points {
     for edit reach in point.winds {
-      if reach.is_restored { reach.distance = :unknown }
+      if not reach.is_given { reach.distance = :unknown }
     }
   }
 
