@@ -6,6 +6,9 @@ import ./code { Message, Rejection }
 // advisories that were rejected as repeats. They're only there to be flagged.
 pub data Archive { advisories: List<Advisory>, rejections: List<Rejection>, copies: List<Advisory> }
 
+// An advisory that could be read, with nothing restored yet, and the line on which it starts.
+type Entry { line: Int, coded: Advisory }
+
 spec fn sorts_before(a: Advisory, b: Advisory) -> Bool {
   a.storm < b.storm or (a.storm == b.storm and a.number < b.number)
 }
@@ -22,7 +25,7 @@ spec fn follows(forecast: Advisory, previous: Advisory) -> Bool {
 
 // `forecast` is `coded`, with each omitted distance filled in as FORMAT.md says. Hour 0 repeats the
 // advisory that it follows if `archive` has that one, and is otherwise unknown.
-spec fn is_restored(forecast: Advisory, coded: Advisory, archive: [Advisory]) -> Bool {
+spec fn is_decoded_from(forecast: Advisory, coded: Advisory, archive: [Advisory]) -> Bool {
   spec start = forecast.points[0].winds
   has_same_track(forecast.points, coded.points)
     and (forecast.storm, forecast.number, forecast.issued)
@@ -53,9 +56,9 @@ spec fn is_same_advisory(a: Advisory, b: Advisory) -> Bool {
 }
 
 // The advisory is there to be checked for flags, whether it was kept or not.
-spec fn has_restored(coded: Advisory, advisories: [Advisory], copies: [Advisory]) -> Bool {
-  (any forecast in advisories { is_restored(forecast, coded, advisories) })
-    or any forecast in copies { is_restored(forecast, coded, advisories) }
+spec fn has_decoded(coded: Advisory, advisories: [Advisory], copies: [Advisory]) -> Bool {
+  (any forecast in advisories { is_decoded_from(forecast, coded, advisories) })
+    or any forecast in copies { is_decoded_from(forecast, coded, advisories) }
 }
 
 spec fn is_accounted_for(line: Int, coded: Advisory, archive: Archive) -> Bool {
@@ -68,14 +71,14 @@ spec fn times_sent(messages: [Message], coded: Advisory) -> Int {
   messages.count(message => message.read() returns other and is_same_advisory(other, coded))
 }
 
-spec fn times_read(readable: [(Int, Advisory)], coded: Advisory) -> Int {
-  readable.count(each => is_same_advisory(each.1, coded))
+spec fn times_read(readable: [Entry], coded: Advisory) -> Int {
+  readable.count(entry => is_same_advisory(entry.coded, coded))
 }
 
-proof fn counts_both(readable: [(Int, Advisory)], coded: Advisory) {
-  claim every at, each in readable {
+proof fn counts_both(readable: [Entry], coded: Advisory) {
+  claim every at, entry in readable {
     every before in 0..at {
-      if is_same_advisory(each.1, coded) and is_same_advisory(readable[before].1, coded) {
+      if is_same_advisory(entry.coded, coded) and is_same_advisory(readable[before].coded, coded) {
         times_read(readable, coded) >= 2
       }
     }
@@ -90,7 +93,7 @@ pub fn decode(text: [u8]) -> Archive {
   }
 
   claim every message in code.messages(text) {
-    if message.read() returns coded { has_restored(coded, result.advisories, result.copies) }
+    if message.read() returns coded { has_decoded(coded, result.advisories, result.copies) }
   }
 
   // Nor is a sound one rejected.
@@ -104,34 +107,36 @@ pub fn decode(text: [u8]) -> Archive {
   claim is_in_order(result.advisories)
   claim every forecast in result.advisories {
     any message in code.messages(text) {
-      message.read() returns coded and is_restored(forecast, coded, result.advisories)
+      message.read() returns coded and is_decoded_from(forecast, coded, result.advisories)
     }
   }
 
-  var readable = List<(Int, Advisory)>(), rejections = List<Rejection>()
+  var readable = List<Entry>(), rejections = List<Rejection>()
   messages = code.messages(text)
   for done, message in messages {
     invariant readable.size + rejections.size == done
-    invariant every each in readable {
-      any source in messages { source.read() returns coded and coded == each.1 }
+    invariant every entry in readable {
+      any source in messages { source.read() returns coded and coded == entry.coded }
     }
 
     invariant every source in messages[..done] {
-      if source.read() returns coded { readable.has((source.line(), coded)) }
+      if source.read() returns coded { readable.has(Entry { line: source.line(), coded }) }
     }
 
-    readable.push((message.line(), message.read())) catch rejection { rejections.push(rejection) }
+    readable.push(Entry { line: message.line(), coded: message.read() }) catch rejection {
+      rejections.push(rejection)
+    }
   }
 
-  readable.sort_by(((_, coded)) => (coded.storm, coded.number))
+  readable.sort_by(entry => (entry.coded.storm, entry.coded.number))
   prove every coded: Advisory { times_read(readable, coded) == times_sent(messages, coded) }
-  var archive = restored(readable)
-  prove every each in readable {
-    if times_read(readable, each.1) == 1 {
-      any forecast in archive.advisories { is_same_advisory(forecast, each.1) }
+  var archive = assemble(readable)
+  prove every entry in readable {
+    if times_read(readable, entry.coded) == 1 {
+      any forecast in archive.advisories { is_same_advisory(forecast, entry.coded) }
     }
   } by {
-    counts_both(readable, each.1)
+    counts_both(readable, entry.coded)
   }
 
   archive.rejections = rejections + archive.rejections
@@ -141,26 +146,28 @@ pub fn decode(text: [u8]) -> Archive {
 
 // An advisory is rejected if another has its storm and number, and is otherwise kept.
 spec fn is_settled(
-  readable: [(Int, Advisory)],
+  readable: [Entry],
   at: Int,
   advisories: [Advisory],
   rejections: [Rejection],
 ) -> Bool {
   require 0 <= at < readable.size
 
-  (line, coded) = readable[at]
+  Entry { line, coded } = readable[at]
   is_kept = any forecast in advisories { is_same_advisory(forecast, coded) }
-  if any other in 0..readable.size { other != at and is_same_advisory(readable[other].1, coded) } {
+  if any other in 0..readable.size {
+    other != at and is_same_advisory(readable[other].coded, coded)
+  } {
     not is_kept and rejections.has(Rejection { line, problem: :repeated_advisory })
   } else {
     is_kept
   }
 }
 
-// Takes each advisory with its line, and rejects those that are repeated.
-fn restored(readable: [(Int, Advisory)]) -> Archive {
-  proved require every at, each in readable {
-    every before in 0..at { not sorts_before(each.1, readable[before].1) }
+// Rejects the advisories that are repeated and keeps the rest, with the distances of both restored.
+fn assemble(readable: [Entry]) -> Archive {
+  proved require every at, entry in readable {
+    every before in 0..at { not sorts_before(entry.coded, readable[before].coded) }
   }
 
   claim result.advisories.size + result.rejections.size == readable.size
@@ -168,23 +175,24 @@ fn restored(readable: [(Int, Advisory)]) -> Archive {
     is_settled(readable, at, result.advisories, result.rejections)
   }
 
-  claim every each in readable { has_restored(each.1, result.advisories, result.copies) }
+  claim every entry in readable { has_decoded(entry.coded, result.advisories, result.copies) }
   claim is_in_order(result.advisories)
   claim every forecast in result.advisories {
-    any each in readable { is_restored(forecast, each.1, result.advisories) }
+    any entry in readable { is_decoded_from(forecast, entry.coded, result.advisories) }
   }
 
   var advisories = List<Advisory>(), rejections = List<Rejection>(), copies = List<Advisory>()
-  for at, (line, coded) in readable {
+  for at, entry in readable {
     invariant every kept in advisories {
-      every later in at..readable.size { sorts_before(kept, readable[later].1) }
+      every later in at..readable.size { sorts_before(kept, readable[later].coded) }
     }
 
-    invariant every each in readable[..at] { has_restored(each.1, advisories, copies) }
+    invariant every done in readable[..at] { has_decoded(done.coded, advisories, copies) }
 
+    Entry { line, coded } = entry
     forecast = Advisory { ..coded, points: restored_points(coded, advisories.last()) }
-    if (at > 0 and is_copy(coded, readable[at - 1].1))
-        or (at + 1 < readable.size and is_copy(coded, readable[at + 1].1)) {
+    if (at > 0 and is_copy(coded, readable[at - 1].coded))
+        or (at + 1 < readable.size and is_copy(coded, readable[at + 1].coded)) {
       rejections.push(Rejection { line, problem: :repeated_advisory })
       copies.push(forecast)
     } else {
