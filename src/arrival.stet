@@ -6,15 +6,16 @@ import ./stays { Lasting }
 import ./towns { Town }
 import ./track
 
-pub type Arrival =
+// The arrival that one advisory predicts. `record.Actual` is the one that happened.
+pub type Prediction =
   | clear    // The town is outside for the whole forecast, apart from any brushes.
   | already  // It's inside at hour 0, so the winds came at some earlier time.
   | at(Moment)
   | unknown(earliest: Moment, latest: Moment?)  // With no latest, they may not come at all.
 
-// Someone who reads this arrival would take the town to be calm at this moment.
-spec fn implies_calm(arrival: Arrival, moment: Moment) -> Bool {
-  match arrival {
+// Someone who reads this prediction would take the town to be calm at this moment.
+spec fn implies_calm(prediction: Prediction, moment: Moment) -> Bool {
+  match prediction {
     :clear => true
     :already => false
     :at(earliest) | :unknown(earliest, _) => moment < earliest
@@ -25,8 +26,8 @@ pub fn predicted(
   forecast: Advisory,
   town: Town,
   strength: Strength,
-  lasting: Lasting = 1,
-) -> Arrival {
+  lasting: Lasting,
+) -> Prediction {
   // If every stay counts, the town is outside the winds until its arrival, and the distances that
   // say so are known.
   claim every leg in track.legs(forecast) {
@@ -112,7 +113,7 @@ pub fn predicted(
   of(stays.weighed(exposure.spells(forecast, town, strength), lasting))
 }
 
-fn of(spells: [Spell]) -> Arrival {
+fn of(spells: [Spell]) -> Prediction {
   // A town is only clear if it's known to be outside throughout.
   claim (result is :clear) == spells.all(spell => spell.exposure is :outside)
 
@@ -174,7 +175,7 @@ pub type Shift =
   | misdated  // The date of one of the two forecasts is in doubt.
 
 // The later forecast runs from `start` through `end`.
-pub fn shift(earlier: Arrival, later: Arrival, start: Moment, end: Moment) -> Shift {
+pub fn shift(earlier: Prediction, later: Prediction, start: Moment, end: Moment) -> Shift {
   claim (result is :moved(_)) == (earlier is :at(_) and later is :at(_))
   claim if result is :moved(by) {
     earlier is :at(was) and later is :at(now) and by == now - was
@@ -206,6 +207,6 @@ pub fn shift(earlier: Arrival, later: Arrival, start: Moment, end: Moment) -> Sh
 }
 
 // Stands in for `shift` when either forecast's date is in doubt.
-pub fn shift_in_doubt(earlier: Arrival, later: Arrival) -> Shift {
+pub fn shift_in_doubt(earlier: Prediction, later: Prediction) -> Shift {
   if earlier is :clear and later is :clear { :still_clear } else { :misdated }
 }

@@ -1,7 +1,7 @@
 import ./exposure { Exposure }
 import ./helpers { hour, minute, spells_of }
 
-fn of_hours(exposures: [Exposure]) -> Arrival {
+fn of_hours(exposures: [Exposure]) -> Prediction {
   of(List.filled_by(exposures.size, at => Spell {
     exposure: exposures[at],
     first: hour(at),
@@ -16,7 +16,7 @@ expect of_hours([:outside, :unknown, :outside, :inside]) == :unknown(hour(1), ho
 expect of_hours([:unknown, :inside, :outside, :inside]) == :unknown(hour(0), hour(1))
 expect of_hours([:unknown, :outside]) == :unknown(hour(0), none)
 
-fn lasting_three(picture: Str) -> Arrival { of(stays.weighed(spells_of(picture), 3)) }
+fn lasting_three(picture: Str) -> Prediction { of(stays.weighed(spells_of(picture), 3)) }
 
 expect lasting_three(".##.#?") == :unknown(minute(4), none)
 expect lasting_three(".##.##.") == :clear
@@ -28,14 +28,16 @@ expect lasting_three(".#?###.") == :unknown(minute(1), minute(3))
 expect lasting_three("?#.##.") == :unknown(minute(0), none)
 expect lasting_three(".#?.###.") == :unknown(minute(2), minute(4))
 
-fn shifted(earlier: Arrival, later: Arrival) -> Shift { shift(earlier, later, hour(6), hour(30)) }
+fn shifted(earlier: Prediction, later: Prediction) -> Shift {
+  shift(earlier, later, hour(6), hour(30))
+}
 
 expect shifted(:at(hour(20)), :at(hour(18))) == :moved(-2h)
 expect shifted(:at(hour(each(6, 30))), :clear) == :dropped
 expect shifted(:at(hour(each(5, 31))), :clear) == :not_covered
 expect shifted(:at(hour(20)), :unknown(hour(20), none)) == :unknown
-expect shifted(each(Arrival.clear, Arrival.already), :at(hour(9))) == :new
-expect shifted(each(Arrival.clear, Arrival.at(hour(9))), :already) == :arrived
+expect shifted(each(Prediction.clear, Prediction.already), :at(hour(9))) == :new
+expect shifted(each(Prediction.clear, Prediction.at(hour(9))), :already) == :arrived
 expect shifted(:already, :already) == :ongoing
 expect shifted(:already, :clear) == :ended
 expect shifted(:clear, :clear) == :still_clear

@@ -1,7 +1,6 @@
 // What happened to a town, going by the hour-0 points of a storm's advisories. Each `storm` here is
 // one storm's kept advisories, sorted by number.
 import ./advisory { Advisory, Strength }
-import ./arrival { Arrival }
 import ./dates
 import ./exposure { Exposure, Spell, agrees, is_timeline, says }
 import ./towns { Town }
@@ -157,14 +156,22 @@ pub spec fn is_calm(spells: [Spell], from: Moment, until: Moment?) -> Bool {
   }
 }
 
-pub spec fn is_actual(actual: Arrival, spells: [Spell], from: Moment) -> Bool {
+// When the winds really reached a town, from some minute on. Unlike a prediction, it's a time even
+// if they were there at once.
+pub type Actual =
+  | not_yet  // The town is outside until the record ends.
+  | at(Moment)
+  | unknown(earliest: Moment, latest: Moment?)  // With no latest, they may not have come at all.
+  | no_record                                   // One of the storm's advisories is misdated.
+
+pub spec fn is_actual(actual: Actual, spells: [Spell], from: Moment) -> Bool {
   match actual {
-    :clear => is_calm(spells, from, none)
-    :already => false
+    :not_yet => is_calm(spells, from, none)
     :at(time) => is_calm(spells, from, time) and is_first(spells, :inside, from, time)
     :unknown(earliest, latest) => is_calm(spells, from, earliest)
       and is_first(spells, :unknown, from, earliest)
       and is_first(spells, :inside, from, latest)
+    :no_record => false
   }
 }
 
@@ -185,15 +192,14 @@ pub fn of(storm: [Advisory], town: Town, strength: Strength) -> Record? {
   }
 }
 
-// The winds' actual arrival, from this minute on. It's a time even if they're there at once.
-pub fn Record.arrival(self, from: Moment) -> Arrival {
-  claim result is not :already
+pub fn Record.arrival(self, from: Moment) -> Actual {
+  claim result is not :no_record
   claim every all: List<Spell> {
     if @is_of(all) { is_actual(result, all, from) }
   }
 
   match (first_minute(@unknown, from), first_minute(@inside, from)) {
-    (none, none) => :clear
+    (none, none) => :not_yet
     (none, some(time)) => :at(time)
     (some(doubt), none) => :unknown(doubt, none)
     (some(doubt), some(time)) => if time < doubt { :at(time) } else { :unknown(doubt, time) }

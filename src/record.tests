@@ -68,5 +68,5 @@ test "an actual arrival goes by the record from that minute on" {
 test "winds that the record never has are none, unless a minute is unknown" {
   found = of(storm_of([(1, 0, west), (3, 1, west), (4, 2, west)]), town, :gale)
   expect found?.arrival(minute(0)) == :unknown(minute(1), none)
-  expect found?.arrival(minute(60)) == :clear
+  expect found?.arrival(minute(60)) == :not_yet
 }

@@ -5,6 +5,8 @@ import ./exposure { Exposure, Spell }
 // The fewest minutes that a stay has to last.
 pub type Lasting = Int where 1 <= it <= 1440, "must be from 1 to 1440"
 
+pub const every_stay_counts: Lasting = 1
+
 spec fn is_forecast(spells: [Spell]) -> Bool {
   spells.size > 0
     and exposure.is_timeline(spells, spells[0].first, spells[spells.size - 1].last + 1m)

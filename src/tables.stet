@@ -2,11 +2,12 @@
 import time
 import unicode { Align }
 import ./advisory { Advisory, Quarter, Strength }
-import ./arrival { Arrival, Shift }
+import ./arrival { Prediction, Shift }
 import ./compare { Difference }
 import ./dates
 import ./exposure { Spell }
 import ./flags
+import ./record { Actual }
 import ./stays { Lasting }
 import ./tally
 import ./towns { Town }
@@ -240,11 +241,11 @@ fn shift_rows(
   rows
 }
 
-fn shift_row(forecast: Advisory, town: Town, shift: Str, predicted: Arrival) -> List<Text> {
-  town_cells(forecast, town) + [shift, arrival_cell(predicted)]
+fn shift_row(forecast: Advisory, town: Town, shift: Str, predicted: Prediction) -> List<Text> {
+  town_cells(forecast, town) + [shift, prediction_cell(predicted)]
 }
 
-fn arrival_cell(predicted: Arrival) -> Text {
+fn prediction_cell(predicted: Prediction) -> Text {
   claim (result == "none") == (predicted is :clear)
   claim if predicted is :unknown(_, _) { result.starts_with("unknown") }
 
@@ -252,8 +253,26 @@ fn arrival_cell(predicted: Arrival) -> Text {
     :clear => "none"
     :already => "already inside"
     :at(moment) => time_cell(moment)
-    :unknown(earliest, some(latest)) => "unknown: {time_cell(earliest)} to {time_cell(latest)}"
-    :unknown(earliest, none) => "unknown: possible from {time_cell(earliest)}"
+    :unknown(earliest, latest) => unknown_cell(earliest, latest)
+  }
+}
+
+fn actual_cell(actual: Actual) -> Text {
+  claim (result == "none") == (actual is :not_yet)
+  claim if actual is :unknown(_, _) | :no_record { result.starts_with("unknown") }
+
+  match actual {
+    :not_yet => "none"
+    :at(moment) => time_cell(moment)
+    :unknown(earliest, latest) => unknown_cell(earliest, latest)
+    :no_record => "unknown"
+  }
+}
+
+fn unknown_cell(earliest: Moment, latest: Moment?) -> Text {
+  match latest {
+    some(last) => "unknown: {time_cell(earliest)} to {time_cell(last)}"
+    none => "unknown: possible from {time_cell(earliest)}"
   }
 }
 
@@ -285,7 +304,7 @@ fn shift_cell(shift: Shift) -> Text? {
 expect shift_cell(:moved(0s)) == "unchanged"
 expect shift_cell(:moved(25h + 5m)) == "25h05 later"
 
-expect arrival_cell(:unknown(Moment.epoch(), Moment.epoch() + 90m))
+expect prediction_cell(:unknown(Moment.epoch(), Moment.epoch() + 90m))
   == "unknown: 1970-01-01 00:00 to 1970-01-01 01:30"
 
 pub fn verdicts(advisories: [Advisory], coast: [Town], strength: Strength) -> Text {
@@ -358,8 +377,8 @@ fn verdict_row(forecast: Advisory, town: Town, found: Finding) -> List<Text> {
   town_cells(forecast, town) + [
     verdict_cell(found.verdict),
     lead_cell(forecast, found.actual),
-    arrival_cell(found.predicted),
-    if found.actual is some(actual) { arrival_cell(actual) } else { "unknown" },
+    prediction_cell(found.predicted),
+    actual_cell(found.actual),
   ]
 }
 
@@ -380,10 +399,10 @@ fn verdict_cell(judged: Verdict) -> Text {
   }
 }
 
-fn lead_cell(forecast: Advisory, actual: Arrival?) -> Text {
-  claim (result == "-") == (actual is not some(:at(_)))
+fn lead_cell(forecast: Advisory, actual: Actual) -> Text {
+  claim (result == "-") == (actual is not :at(_))
 
-  if actual is some(:at(time)) { span_cell(time - forecast.issued) } else { "-" }
+  if actual is :at(time) { span_cell(time - forecast.issued) } else { "-" }
 }
 
 pub fn summary(advisories: [Advisory], coast: [Town], strength: Strength) -> Text {

@@ -87,7 +87,7 @@ fn model_cells(
   town: Town,
   strength: Strength,
 ) -> (Text, Text, Text, Int?)? {
-  predicted = arrival.predicted(forecast, town, strength)
+  predicted = arrival.predicted(forecast, town, strength, lasting: 1)
   if predicted is :already { return none }
   if not storm.map(each => each.issued).is_sorted() { return ("misdated", "-", "unknown", none) }
 
@@ -168,7 +168,7 @@ test "verify's table and summary agree with a slow model" (
     for at, town in coast {
       for forecast in storm {
         (said, lead, actual, size) = model_cells(storm, forecast, town, strength) else continue
-        predicted = arrival_cell(arrival.predicted(forecast, town, strength))
+        predicted = prediction_cell(arrival.predicted(forecast, town, strength, lasting: 1))
         rows.push(town_cells(forecast, town) + [said, lead, predicted, actual])
         by_town[at].push((said, size))
       }
@@ -228,7 +228,7 @@ test "winds and shifts agree with a slow model of --lasting" (
     ["storm", "town", "adv", "shift", "arrival of {strength.knots} kt (UTC)"],
   ]
   for town in coast {
-    var was = Arrival.clear
+    var was = Prediction.clear
     for forecast in storm {
       start = forecast.issued
       listed = model_spells(each_minute(forecast.points, town, strength), lasting)
@@ -237,7 +237,7 @@ test "winds and shifts agree with a slow model of --lasting" (
         spell_rows.push(spell_row(forecast, town, spell))
       }
 
-      now: Arrival = match listed.first() {
+      now: Prediction = match listed.first() {
         none => :clear
         some((_, 0, _, true)) => :already
         some((_, first, _, true)) => :at(start + 1m * first)

@@ -1,9 +1,10 @@
 // Judges each of a storm's forecasts against what happened.
 import ./advisory { Advisory, Strength }
-import ./arrival { Arrival }
+import ./arrival { Prediction }
 import ./dates
 import ./exposure { Spell }
-import ./record
+import ./record { Actual }
+import ./stays
 import ./towns { Town }
 
 pub type Verdict =
@@ -14,18 +15,17 @@ pub type Verdict =
   | unknown
   | misdated
 
-// One row of the table. There's no actual arrival if the storm has no record.
-pub data Finding { verdict: Verdict, predicted: Arrival, actual: Arrival? }
+// One row of the table.
+pub data Finding { verdict: Verdict, predicted: Prediction, actual: Actual }
 
 // The row only says what the record's spells show, from `start` through their `last` minute.
 spec fn is_borne_out(found: Finding, spells: [Spell], start: Moment, last: Moment) -> Bool {
-  actual = found.actual else return false
-  record.is_actual(actual, spells, start) and match (found.predicted, actual) {
+  record.is_actual(found.actual, spells, start) and match (found.predicted, found.actual) {
     (:at(due), :at(time)) => found.verdict is :error(by)
       and by == due - time
       and record.is_calm(spells, start, time)
       and exposure.says(spells, time, :inside)
-    (:at(due), :clear) => record.is_calm(spells, start, none)
+    (:at(due), :not_yet) => record.is_calm(spells, start, none)
       and if due <= last { found.verdict is :false_alarm } else { found.verdict is :not_covered }
     (:clear, _) => found.verdict is :missed | :unknown
     else => found.verdict is :unknown
@@ -36,7 +36,7 @@ spec fn is_borne_out(found: Finding, spells: [Spell], start: Moment, last: Momen
 spec fn hides_nothing(
   found: Finding?,
   forecast: Advisory,
-  predicted: Arrival,
+  predicted: Prediction,
   spells: [Spell],
 ) -> Bool {
   came = record.meets(spells, :inside, forecast.issued, forecast.end())
@@ -46,12 +46,13 @@ spec fn hides_nothing(
       == (predicted is :already or (predicted is :clear and not came and not may_have_come))
 }
 
-// Returns what's found for each of the storm's advisories, or none if it gets no row.
+// Returns what's found for each of the storm's advisories, or none if it gets no row. Every minute
+// is judged, so no brush is passed over.
 pub fn findings(storm: [Advisory], town: Town, strength: Strength) -> List<Finding?> {
   require record.is_one_storm(storm)
   claim result.size == storm.size
   claim every at, forecast in storm {
-    predicted = arrival.predicted(forecast, town, strength)
+    predicted = arrival.predicted(forecast, town, strength, lasting: 1)
     if dates.are_in_order(storm) {
       spells = record.spells(storm, town, strength)
       hides_nothing(result[at], forecast, predicted, spells)
@@ -62,30 +63,29 @@ pub fn findings(storm: [Advisory], town: Town, strength: Strength) -> List<Findi
     } else if predicted is :already {
       result[at] is none
     } else {
-      result[at] == Finding { verdict: :misdated, predicted, actual: none }
+      result[at] == Finding { verdict: :misdated, predicted, actual: :no_record }
     }
   }
 
   happened = record.of(storm, town, strength)
   storm.map(forecast => {
-    predicted = arrival.predicted(forecast, town, strength)
-    actual = happened?.arrival(forecast.issued)
+    predicted = arrival.predicted(forecast, town, strength, stays.every_stay_counts)
+    actual = happened?.arrival(forecast.issued) else :no_record
     verdict = try judge(predicted, actual, forecast.end(), storm[storm.size - 1].issued)
     Finding { verdict, predicted, actual }
   })
 }
 
 // The forecast runs through `end`, and the record through `last`.
-fn judge(predicted: Arrival, actual: Arrival?, end: Moment, last: Moment) -> Verdict? {
-  if predicted is :already { return none }
-  happened = actual else return :misdated
-  match (predicted, happened) {
+fn judge(predicted: Prediction, actual: Actual, end: Moment, last: Moment) -> Verdict? {
+  match (predicted, actual) {
+    (:already, _) => none
+    (_, :no_record) => :misdated
     (:clear, :at(time) | :unknown(_, some(time))) if time <= end => :missed
     (:clear, :unknown(earliest, _)) if earliest <= end => :unknown
     (:clear, _) => none
     (:unknown(_, _), _) | (_, :unknown(_, _)) => :unknown
     (:at(due), :at(time)) => :error(due - time)
-    (:at(due), :clear) => if due <= last { :false_alarm } else { :not_covered }
-    (:already, _) | (_, :already) => panic("an actual arrival is a time, even if it's at once")
+    (:at(due), :not_yet) => if due <= last { :false_alarm } else { :not_covered }
   }
 }
