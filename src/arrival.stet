@@ -1,4 +1,4 @@
-// When an advisory has the winds reaching a town, and how that moved since the one before.
+// When an advisory has the winds reaching a town.
 import ./advisory { Advisory, Quarter, Strength }
 import ./exposure { Spell }
 import ./globe
@@ -159,54 +159,4 @@ fn of(spells: [Spell]) -> Prediction {
   }
 
   if at == 0 { :already } else { :at(spells[at].first) }
-}
-
-pub type Shift =
-  | moved(Duration)  // Positive is later.
-  | new              // The earlier forecast had no arrival ahead.
-  | dropped          // The later forecast covers the time that was predicted, and has no winds.
-  // The later forecast has no winds, but says nothing of the time that was predicted.
-  | not_covered
-  | arrived
-  | ongoing
-  | ended
-  | still_clear
-  | unknown
-  | misdated  // The date of one of the two forecasts is in doubt.
-
-// The later forecast runs from `start` through `end`.
-pub fn shift(earlier: Prediction, later: Prediction, start: Moment, end: Moment) -> Shift {
-  claim (result is :moved(_)) == (earlier is :at(_) and later is :at(_))
-  claim if result is :moved(by) {
-    earlier is :at(was) and later is :at(now) and by == now - was
-  }
-
-  // An unknown arrival never makes a threat look new, dropped or over.
-  claim (result is :unknown) == (earlier is :unknown(_, _) or later is :unknown(_, _))
-
-  // A threat is only called off by a forecast that covers its time, and it never just vanishes.
-  claim (result is :dropped) == (earlier is :at(was) and later is :clear and start <= was <= end)
-  claim (result is :not_covered)
-    == (earlier is :at(was) and later is :clear and not (start <= was <= end))
-  claim (result is :ended) == (earlier is :already and later is :clear)
-  claim (result is :still_clear) == (earlier is :clear and later is :clear)
-
-  // Sound dates are never blamed.
-  claim result is not :misdated
-
-  match (earlier, later) {
-    (:unknown(_, _), _) | (_, :unknown(_, _)) => :unknown
-    (:at(was), :at(now)) => :moved(now - was)
-    (:at(was), :clear) => if start <= was <= end { :dropped } else { :not_covered }
-    (:clear | :already, :at(_)) => :new
-    (:clear | :at(_), :already) => :arrived
-    (:already, :already) => :ongoing
-    (:already, :clear) => :ended
-    (:clear, :clear) => :still_clear
-  }
-}
-
-// Stands in for `shift` when either forecast's date is in doubt.
-pub fn shift_in_doubt(earlier: Prediction, later: Prediction) -> Shift {
-  if earlier is :clear and later is :clear { :still_clear } else { :misdated }
 }

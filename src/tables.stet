@@ -2,12 +2,12 @@
 import time
 import unicode { Align }
 import ./advisory { Advisory, Quarter, Strength }
-import ./arrival { Prediction, Shift }
+import ./arrival { Prediction }
 import ./compare { Difference }
-import ./dates
 import ./exposure { Spell }
 import ./flags
 import ./record { Actual }
+import ./shift { Change, Shift }
 import ./stays { Lasting }
 import ./tally
 import ./towns { Town }
@@ -169,36 +169,6 @@ pub fn shifts(advisories: [Advisory], coast: [Town], strength: Strength, lasting
   unicode.format_table(rows, [])
 }
 
-// What the shift column should say for one of a storm's advisories, if it should have a row.
-spec fn due_shift(
-  storm: [Advisory],
-  at: Int,
-  town: Town,
-  strength: Strength,
-  lasting: Lasting,
-) -> Text? {
-  require 0 <= at < storm.size
-
-  // Where the dates run backward, nobody is given a shift to or from either of the two advisories.
-  claim every second in 1..storm.size {
-    if dates.runs_backward(storm, second) and at > 0 and second - 1 <= at <= second + 1 {
-      result is none or result == "misdated"
-    }
-  }
-
-  now = arrival.predicted(storm[at], town, strength, lasting)
-  if at == 0 {
-    return if now is :clear { none } else { "first" }
-  }
-
-  was = arrival.predicted(storm[at - 1], town, strength, lasting)
-  if any near in at - 1..at + 2 { dates.runs_backward(storm, near) } {
-    return if was is :clear and now is :clear { none } else { "misdated" }
-  }
-
-  shift_cell(arrival.shift(was, now, storm[at].issued, storm[at].end()))
-}
-
 // Lists how one town's arrival moved over a storm's advisories.
 fn shift_rows(
   storm: [Advisory],
@@ -206,43 +176,28 @@ fn shift_rows(
   strength: Strength,
   lasting: Lasting,
 ) -> List<List<Text>> {
-  require storm.size > 0
-  claim every at, forecast in storm {
-    if due_shift(storm, at, town, strength, lasting) is some(cell) {
-      result.has(
-        shift_row(forecast, town, cell, arrival.predicted(forecast, town, strength, lasting))
-      )
-    }
+  spec due = shift.changes(storm, town, strength, lasting)
+  claim every at, each in due {
+    if each is some(change) { result.has(shift_row(storm[at], town, change)) }
   }
 
   // There are no other rows.
   claim every row in result {
-    any at, forecast in storm {
-      due_shift(storm, at, town, strength, lasting) is some(cell)
-        and row
-          == shift_row(forecast, town, cell, arrival.predicted(forecast, town, strength, lasting))
+    any at, each in due {
+      each is some(change) and row == shift_row(storm[at], town, change)
     }
   }
 
-  arrivals = storm.map(forecast => arrival.predicted(forecast, town, strength, lasting))
   var rows = List<List<Text>>()
-  if arrivals[0] is not :clear { rows.push(shift_row(storm[0], town, "first", arrivals[0])) }
-  for at in 1..storm.size {
-    shift = if dates.is_in_doubt(storm, at - 1) or dates.is_in_doubt(storm, at) {
-      arrival.shift_in_doubt(arrivals[at - 1], arrivals[at])
-    } else {
-      arrival.shift(arrivals[at - 1], arrivals[at], storm[at].issued, storm[at].end())
-    }
-
-    prove shift_cell(shift) == due_shift(storm, at, town, strength, lasting)
-    if shift_cell(shift) is some(cell) { rows.push(shift_row(storm[at], town, cell, arrivals[at])) }
+  for at, each in shift.changes(storm, town, strength, lasting) {
+    if each is some(change) { rows.push(shift_row(storm[at], town, change)) }
   }
 
   rows
 }
 
-fn shift_row(forecast: Advisory, town: Town, shift: Str, predicted: Prediction) -> List<Text> {
-  town_cells(forecast, town) + [shift, prediction_cell(predicted)]
+fn shift_row(forecast: Advisory, town: Town, change: Change) -> List<Text> {
+  town_cells(forecast, town) + [shift_cell(change.shift), prediction_cell(change.predicted)]
 }
 
 fn prediction_cell(predicted: Prediction) -> Text {
@@ -276,15 +231,16 @@ fn unknown_cell(earliest: Moment, latest: Moment?) -> Text {
   }
 }
 
-// A town that stays clear gets no row.
-fn shift_cell(shift: Shift) -> Text? {
-  claim (result is none) == (shift is :still_clear)
+fn shift_cell(shifted: Shift) -> Text {
+  claim (result == "first") == (shifted is :first)
+  claim (result == "misdated") == (shifted is :misdated)
 
   // These words tell a reader that a threat is over, so nothing else may be printed as them.
-  claim (result == "dropped") == (shift is :dropped)
-  claim (result == "ended") == (shift is :ended)
+  claim (result == "dropped") == (shifted is :dropped)
+  claim (result == "ended") == (shifted is :ended)
 
-  match shift {
+  match shifted {
+    :first => "first"
     :moved(by) => {
       if by.abs() < 1m { return "unchanged" }
       "{span_cell(by.abs())} {if by < 0s { "earlier" } else { "later" }}"
@@ -297,7 +253,6 @@ fn shift_cell(shift: Shift) -> Text? {
     :ended => "ended"
     :unknown => "unknown"
     :misdated => "misdated"
-    :still_clear => none
   }
 }
 

@@ -1,5 +1,6 @@
 // Tests the tables against slow models, which lay forecasts and records out minute by minute.
 import ./advisory { Distance, Point }
+import ./arrival { Prediction }
 import ./exposure { Exposure }
 import ./helpers { is_in_counting_stay, winds_of }
 
@@ -247,10 +248,9 @@ test "winds and shifts agree with a slow model of --lasting" (
         )
       }
 
-      if shift_cell(arrival.shift(was, now, start, forecast.end())) is some(cell) {
-        arrival_rows.push(
-          shift_row(forecast, town, if forecast.number == 1 { "first" } else { cell }, now)
-        )
+      if shift.between(was, now, start, forecast.end()) is some(shifted) {
+        cell: Text = if forecast.number == 1 { "first" } else { shift_cell(shifted) }
+        arrival_rows.push(town_cells(forecast, town) + [cell, prediction_cell(now)])
       }
 
       was = now
