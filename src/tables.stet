@@ -311,7 +311,7 @@ fn verdict_rows(storm: [Advisory], town: Town, strength: Strength) -> List<List<
   }
 
   // The rows are the verdicts that the summary counts, one for one.
-  spec counted = storm_verdicts(storm, town, strength)
+  spec counted = verdict.in_storm(storm, town, strength)
   claim result.size == counted.size
   claim every at, row in result { row.size == 7 and row[3] == verdict_cell(counted[at]) }
 
@@ -366,7 +366,7 @@ pub fn summary(advisories: [Advisory], coast: [Town], strength: Strength) -> Tex
   // Each verdict is counted for its town, and once more for all towns.
   claim before unicode.format_table(rows, _) {
     rows.size == coast.size + 2 and every at, town in coast {
-      sums_up(rows[at + 1], town.name, town_verdicts(advisories, town, strength))
+      sums_up(rows[at + 1], town.name, verdict.in_season(advisories, town, strength))
     }
   }
 
@@ -375,7 +375,7 @@ pub fn summary(advisories: [Advisory], coast: [Town], strength: Strength) -> Tex
       and sums_up(
         row,
         "all towns",
-        coast.flat_map(town => town_verdicts(advisories, town, strength)),
+        coast.flat_map(town => verdict.in_season(advisories, town, strength)),
       )
   }
 
@@ -384,36 +384,18 @@ pub fn summary(advisories: [Advisory], coast: [Town], strength: Strength) -> Tex
   ]
   var all = List<Verdict>()
   for done, town in coast {
-    invariant all == coast[..done].flat_map(past => town_verdicts(advisories, past, strength))
+    invariant all == coast[..done].flat_map(past => verdict.in_season(advisories, past, strength))
     invariant every at, past in coast[..done] {
-      sums_up(rows[at + 1], past.name, town_verdicts(advisories, past, strength))
+      sums_up(rows[at + 1], past.name, verdict.in_season(advisories, past, strength))
     }
 
-    judged = town_verdicts(advisories, town, strength)
+    judged = verdict.in_season(advisories, town, strength)
     rows.push(summary_row(town.name, judged))
     all.append(judged)
   }
 
   rows.push(summary_row("all towns", all))
   unicode.format_table(rows, [])
-}
-
-fn town_verdicts(advisories: [Advisory], town: Town, strength: Strength) -> List<Verdict> {
-  // No storm is left out, or counted twice.
-  claim result == advisories
-    .chunks_by(forecast => forecast.storm)
-    .flat_map(storm => storm_verdicts(storm, town, strength))
-
-  var judged = List<Verdict>()
-  for storm in advisories.chunks_by(forecast => forecast.storm) {
-    judged.append(storm_verdicts(storm, town, strength))
-  }
-
-  judged
-}
-
-fn storm_verdicts(storm: [Advisory], town: Town, strength: Strength) -> List<Verdict> {
-  verdict.findings(storm, town, strength).filter_map(found => found?.verdict)
 }
 
 spec fn sums_up(row: [Text], name: Str, judged: [Verdict]) -> Bool {

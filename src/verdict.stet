@@ -76,6 +76,25 @@ pub fn findings(storm: [Advisory], town: Town, strength: Strength) -> List<Findi
   })
 }
 
+// Returns the verdict of each row that a town has, over all the storms.
+pub fn in_season(advisories: [Advisory], town: Town, strength: Strength) -> List<Verdict> {
+  // No storm is left out, or counted twice.
+  claim result == advisories
+    .chunks_by(forecast => forecast.storm)
+    .flat_map(storm => in_storm(storm, town, strength))
+
+  var judged = List<Verdict>()
+  for storm in advisories.chunks_by(forecast => forecast.storm) {
+    judged.append(in_storm(storm, town, strength))
+  }
+
+  judged
+}
+
+pub fn in_storm(storm: [Advisory], town: Town, strength: Strength) -> List<Verdict> {
+  findings(storm, town, strength).filter_map(found => found?.verdict)
+}
+
 // The forecast runs through `end`, and the record through `last`.
 fn judge(predicted: Prediction, actual: Actual, end: Moment, last: Moment) -> Verdict? {
   match (predicted, actual) {
