@@ -1,4 +1,5 @@
 // What an advisory says. Both readers, the new one and the one in Python, give these types.
+import time
 
 pub table Strength | knots: Int | digit: u8 {
   gale             | 34         | '3'
@@ -71,4 +72,13 @@ pub data Advisory { storm: Storm, number: Number, issued: Issued, points: List<P
 pub fn Advisory.time_of(self, point: Point) -> Moment { @issued + 1h * point.hour }
 pub fn Advisory.end(self) -> Moment { @time_of(@points[@points.size - 1]) }
 
-pub fn Advisory.title(self) -> Text { "storm {@storm.zero_pad(6)} advisory {@number.zero_pad(3)}" }
+pub fn Advisory.title(self) -> Text { "storm {storm_text(@storm)} advisory {number_text(@number)}" }
+
+// The tables and the warnings all write these the same way.
+pub fn storm_text(storm: Storm) -> Text { storm.zero_pad(6) }
+pub fn number_text(number: Number) -> Text { number.zero_pad(3) }
+
+pub fn time_text(moment: Moment) -> Text {
+  clock = time.time_of_day(moment)
+  "{time.date(moment)} {clock.hour.zero_pad(2)}:{clock.minute.zero_pad(2)}"
+}

@@ -3,7 +3,7 @@ import cli
 import csv
 import glue
 import io
-import ./advisory { Advisory, Point, Strength }
+import ./advisory { Advisory, Point, Strength, number_text, storm_text, time_text }
 import ./archive { Archive }
 import ./code { Rejection }
 import ./compare
@@ -92,8 +92,8 @@ fn flag_warnings(forecast: Advisory) -> List<Text> {
 }
 
 fn date_warning(forecast: Advisory, previous: Advisory) -> Text {
-  other = "advisory {previous.number.zero_pad(3)}'s {tables.time_cell(previous.issued)}"
-  "cyclone: {forecast.title()}: misdated: {tables.time_cell(forecast.issued)} is before {other}"
+  other = "advisory {number_text(previous.number)}'s {time_text(previous.issued)}"
+  "cyclone: {forecast.title()}: misdated: {time_text(forecast.issued)} is before {other}"
 }
 
 spec fn warns_of_dates(lines: [Text], kept: [Advisory]) -> Bool {
@@ -115,9 +115,9 @@ fn date_warnings(kept: [Advisory]) -> List<Text> {
 }
 
 fn gap_warning(gap: Gap) -> Text {
-  (first, last) = (gap.first.zero_pad(3), gap.last.zero_pad(3))
+  (first, last) = (number_text(gap.first), number_text(gap.last))
   numbers = if gap.first == gap.last { "advisory {first}" } else { "advisories {first} to {last}" }
-  "cyclone: storm {gap.storm.zero_pad(6)} {numbers}: missing"
+  "cyclone: storm {storm_text(gap.storm)} {numbers}: missing"
 }
 
 fn warnings(decoded: Archive) -> List<Text> {

@@ -1,7 +1,6 @@
 // Lays out what each command prints.
-import time
 import unicode { Align }
-import ./advisory { Advisory, Quarter, Strength }
+import ./advisory { Advisory, Quarter, Strength, number_text, storm_text, time_text }
 import ./arrival { Prediction }
 import ./compare { Difference }
 import ./exposure { Spell }
@@ -23,9 +22,9 @@ pub fn decoded(advisories: [Advisory]) -> Text {
   for forecast in advisories {
     for point in forecast.points {
       place: List<Text> = [
-        forecast.storm.zero_pad(6),
+        storm_text(forecast.storm),
         number_cell(forecast),
-        time_cell(forecast.time_of(point)),
+        time_text(forecast.time_of(point)),
         "{point.hour}",
         point.latitude_text(),
         point.longitude_text(),
@@ -138,8 +137,8 @@ fn wind_rows(
 
 fn spell_row(forecast: Advisory, town: Town, spell: Spell) -> List<Text> {
   through =
-    time_cell(spell.last) + (if spell.last == forecast.end() { " (forecast ends)" } else { "" })
-  town_cells(forecast, town) + [spell.exposure.name, time_cell(spell.first), through]
+    time_text(spell.last) + (if spell.last == forecast.end() { " (forecast ends)" } else { "" })
+  town_cells(forecast, town) + [spell.exposure.name, time_text(spell.first), through]
 }
 
 pub fn shifts(advisories: [Advisory], coast: [Town], strength: Strength, lasting: Lasting) -> Text {
@@ -207,7 +206,7 @@ fn prediction_cell(predicted: Prediction) -> Text {
   match predicted {
     :clear => "none"
     :already => "already inside"
-    :at(moment) => time_cell(moment)
+    :at(moment) => time_text(moment)
     :unknown(earliest, latest) => unknown_cell(earliest, latest)
   }
 }
@@ -218,7 +217,7 @@ fn actual_cell(actual: Actual) -> Text {
 
   match actual {
     :not_yet => "none"
-    :at(moment) => time_cell(moment)
+    :at(moment) => time_text(moment)
     :unknown(earliest, latest) => unknown_cell(earliest, latest)
     :no_record => "unknown"
   }
@@ -226,8 +225,8 @@ fn actual_cell(actual: Actual) -> Text {
 
 fn unknown_cell(earliest: Moment, latest: Moment?) -> Text {
   match latest {
-    some(last) => "unknown: {time_cell(earliest)} to {time_cell(last)}"
-    none => "unknown: possible from {time_cell(earliest)}"
+    some(last) => "unknown: {time_text(earliest)} to {time_text(last)}"
+    none => "unknown: possible from {time_text(earliest)}"
   }
 }
 
@@ -424,16 +423,11 @@ fn span_cell(span: Duration) -> Text {
 }
 
 fn town_cells(forecast: Advisory, town: Town) -> List<Text> {
-  [forecast.storm.zero_pad(6), town.name, number_cell(forecast)]
+  [storm_text(forecast.storm), town.name, number_cell(forecast)]
 }
 
 fn number_cell(forecast: Advisory) -> Text {
   claim if flags.is_flagged(forecast) { result.ends_with("!") }
 
-  "{forecast.number.zero_pad(3)}{if flags.is_flagged(forecast) { "!" } else { "" }}"
-}
-
-pub fn time_cell(moment: Moment) -> Text {
-  clock = time.time_of_day(moment)
-  "{time.date(moment)} {clock.hour.zero_pad(2)}:{clock.minute.zero_pad(2)}"
+  "{number_text(forecast.number)}{if flags.is_flagged(forecast) { "!" } else { "" }}"
 }

@@ -98,8 +98,8 @@ fn model_cells(
   doubt = ahead[..inside else ahead.size].find(:unknown)
   time = if doubt is none { inside } else { none }
   lead = time.map(hours_text) else "-"
-  inside_text = inside.map(minute => time_cell(forecast.issued + 1m * minute))
-  actual = match (doubt.map(minute => time_cell(forecast.issued + 1m * minute)), inside_text) {
+  inside_text = inside.map(minute => time_text(forecast.issued + 1m * minute))
+  actual = match (doubt.map(minute => time_text(forecast.issued + 1m * minute)), inside_text) {
     (some(from), some(to)) => "unknown: {from} to {to}"
     (some(from), none) => "unknown: possible from {from}"
     (none, _) => inside_text else "none"
