@@ -52,35 +52,50 @@ pub fn compared(count: Int, differences: [Difference]) -> Text {
   unicode.format_table(rows, [])
 }
 
+// Below the heading are just the rows that `rows_of` gives, once for each storm and town.
+spec fn is_listing(
+  rows: [List<Text>],
+  advisories: [Advisory],
+  coast: [Town],
+  rows_of: fn([Advisory], Town) -> List<List<Text>>,
+) -> Bool {
+  rows.size > 0
+    and rows[1..] == advisories
+      .chunks_by(forecast => forecast.storm)
+      .flat_map(storm => coast.flat_map(town => rows_of(storm, town)))
+}
+
+// Returns the heading, and then each storm's rows, town by town.
+fn listing(
+  take heading: List<Text>,
+  advisories: [Advisory],
+  coast: [Town],
+  rows_of: fn([Advisory], Town) -> List<List<Text>>,
+) -> List<List<Text>> {
+  claim is_listing(result, advisories, coast, rows_of)
+
+  var rows: List<List<Text>> = [heading]
+  storms = advisories.chunks_by(forecast => forecast.storm)
+  for done, storm in storms {
+    invariant rows.size > 0
+      and rows[1..] == storms[..done].flat_map(past => coast.flat_map(town => rows_of(past, town)))
+
+    rows.append(coast.flat_map(town => rows_of(storm, town)))
+  }
+
+  rows
+}
+
 pub fn winds(advisories: [Advisory], coast: [Town], strength: Strength, lasting: Lasting) -> Text {
   claim unicode.format_table returned result
   claim before unicode.format_table(rows, _) {
-    every storm in advisories.chunks_by(forecast => forecast.storm) {
-      every town in coast { has_all(rows, wind_rows(storm, town, strength, lasting)) }
-    }
+    is_listing(rows, advisories, coast, (storm, town) => wind_rows(storm, town, strength, lasting))
   }
 
-  // There are no other rows below the heading.
-  claim before unicode.format_table(rows, _) {
-    every at in 1..rows.size {
-      any storm in advisories.chunks_by(forecast => forecast.storm) {
-        any town in coast { wind_rows(storm, town, strength, lasting).has(rows[at]) }
-      }
-    }
-  }
-
-  var rows: List<List<Text>> = [
-    ["storm", "town", "adv", "{strength.knots} kt", "from (UTC)", "through"],
-  ]
-  for storm in advisories.chunks_by(forecast => forecast.storm) {
-    for town in coast { rows.append(wind_rows(storm, town, strength, lasting)) }
-  }
-
+  heading: List<Text> = ["storm", "town", "adv", "{strength.knots} kt", "from (UTC)", "through"]
+  rows =
+    listing(heading, advisories, coast, (storm, town) => wind_rows(storm, town, strength, lasting))
   unicode.format_table(rows, [])
-}
-
-spec fn has_all(rows: [List<Text>], wanted: [List<Text>]) -> Bool {
-  every row in wanted { rows.has(row) }
 }
 
 // Lists one town's spells in each of a storm's advisories.
@@ -145,27 +160,12 @@ fn spell_row(forecast: Advisory, town: Town, spell: Spell) -> List<Text> {
 pub fn shifts(advisories: [Advisory], coast: [Town], strength: Strength, lasting: Lasting) -> Text {
   claim unicode.format_table returned result
   claim before unicode.format_table(rows, _) {
-    every storm in advisories.chunks_by(forecast => forecast.storm) {
-      every town in coast { has_all(rows, shift_rows(storm, town, strength, lasting)) }
-    }
+    is_listing(rows, advisories, coast, (storm, town) => shift_rows(storm, town, strength, lasting))
   }
 
-  // There are no other rows below the heading.
-  claim before unicode.format_table(rows, _) {
-    every at in 1..rows.size {
-      any storm in advisories.chunks_by(forecast => forecast.storm) {
-        any town in coast { shift_rows(storm, town, strength, lasting).has(rows[at]) }
-      }
-    }
-  }
-
-  var rows: List<List<Text>> = [
-    ["storm", "town", "adv", "shift", "arrival of {strength.knots} kt (UTC)"],
-  ]
-  for storm in advisories.chunks_by(forecast => forecast.storm) {
-    for town in coast { rows.append(shift_rows(storm, town, strength, lasting)) }
-  }
-
+  heading: List<Text> = ["storm", "town", "adv", "shift", "arrival of {strength.knots} kt (UTC)"]
+  rows =
+    listing(heading, advisories, coast, (storm, town) => shift_rows(storm, town, strength, lasting))
   unicode.format_table(rows, [])
 }
 
@@ -203,42 +203,19 @@ fn shift_row(forecast: Advisory, town: Town, change: Change) -> List<Text> {
 pub fn verdicts(advisories: [Advisory], coast: [Town], strength: Strength) -> Text {
   claim unicode.format_table returned result
   claim before unicode.format_table(rows, _) {
-    every storm in advisories.chunks_by(forecast => forecast.storm) {
-      every town in coast { has_all(rows, verdict_rows(storm, town, strength)) }
-    }
+    is_listing(rows, advisories, coast, (storm, town) => verdict_rows(storm, town, strength))
   }
 
-  // There are no other rows below the heading, and no more of them than that.
-  claim before unicode.format_table(rows, _) {
-    every at in 1..rows.size {
-      any storm in advisories.chunks_by(forecast => forecast.storm) {
-        any town in coast { verdict_rows(storm, town, strength).has(rows[at]) }
-      }
-    }
-  }
-
-  claim before unicode.format_table(rows, _) {
-    rows.size
-      == 1 + advisories
-        .chunks_by(forecast => forecast.storm)
-        .sum(storm => coast.sum(town => verdict_rows(storm, town, strength).size))
-  }
-
-  var rows: List<List<Text>> = [
-    [
-      "storm",
-      "town",
-      "adv",
-      "verdict",
-      "lead",
-      "predicted {strength.knots} kt (UTC)",
-      "actual (UTC)",
-    ],
+  heading: List<Text> = [
+    "storm",
+    "town",
+    "adv",
+    "verdict",
+    "lead",
+    "predicted {strength.knots} kt (UTC)",
+    "actual (UTC)",
   ]
-  for storm in advisories.chunks_by(forecast => forecast.storm) {
-    for town in coast { rows.append(verdict_rows(storm, town, strength)) }
-  }
-
+  rows = listing(heading, advisories, coast, (storm, town) => verdict_rows(storm, town, strength))
   unicode.format_table(rows, [])
 }
 
