@@ -3,7 +3,7 @@ import cli
 import csv
 import glue
 import io
-import ./advisory { Advisory, Strength }
+import ./advisory { Advisory }
 import ./archive { Archive }
 import ./compare
 import ./dates
@@ -11,48 +11,11 @@ import ./exposure
 import ./flags
 import ./gaps
 import ./old_reader { Answer, OldReader }
+import ./options { Command }
 import ./record
-import ./stays { Lasting }
 import ./tables
 import ./towns { Town }
 import ./warnings
-
-// Reviews an archive of coded cyclone advisories.
-type Command =
-  // list each forecast point, with omitted distances restored
-  | decode(archive: cli.File)
-  // compare each field with what the Python reader decodes
-  | compare(archive: cli.File)
-  // list when each town lay inside the winds
-  | winds(archive: cli.File, towns: cli.File, Threshold, Brushes)
-  // list how each town's predicted arrival moved between advisories
-  | shifts(archive: cli.File, towns: cli.File, Threshold, Brushes)
-  // judge each town's predicted arrival against what happened
-  | verify(archive: cli.File, towns: cli.File, Threshold, Layout)
-
-type Knots = Int where it is 34 | 50 | 64, "must be 34, 50 or 64"
-
-data Threshold {
-  knots: Knots = 34,  // the weakest wind that counts: 34, 50 or 64
-}
-
-data Brushes {
-  lasting: Lasting = 1,  // pass over stays in the winds that are shorter than this: 1 to 1440
-}
-
-data Layout {
-  summary: Bool,  // sum up the verdicts for each town instead
-}
-
-Command is cli.Cli
-Threshold is cli.Cli
-Brushes is cli.Cli { lasting as "--lasting MINUTES" }
-Layout is cli.Cli
-
-fn Threshold.strength(self) -> Strength {
-  Strength.all.first_where(each => each.knots == @knots)
-    else panic("Knots only allows a strength's")
-}
 
 // Exit codes.
 const needs_review: u8 = 1
@@ -72,16 +35,6 @@ fn warn(decoded: Archive) -> Int {
   lines = warnings.of(decoded)
   for line in lines { io.print_error(line) }
   lines.size
-}
-
-fn Command.archive(self) -> Path {
-  match self {
-    :decode(file)
-      | :compare(file)
-      | :winds(file, _, _, _)
-      | :shifts(file, _, _, _)
-      | :verify(file, _, _, _) => file.path()
-  }
 }
 
 fn read_towns(file: cli.File) -> List<Town> { towns.decode(io.read_text(file.path())) }
