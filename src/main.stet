@@ -68,6 +68,29 @@ spec fn is_table_for(command: Command, advisories: [Advisory], table: Text) -> B
   }
 }
 
+// What it takes for a report to be clean.
+spec fn found_nothing_wrong(command: Command) -> Bool {
+  (every archive.decode(_) returned decoded { is_sound(decoded) })
+    and if command is :compare(_) { readers_agreed() }
+}
+
+// No advisory was rejected, missing, misdated or flagged.
+spec fn is_sound(decoded: Archive) -> Bool {
+  decoded.rejections.is_empty()
+    and gaps.are_complete(decoded.advisories)
+    and dates.are_in_order(decoded.advisories)
+    and not decoded.advisories.any(flags.is_flagged)
+}
+
+// Both readers gave the same answer for the same text.
+spec fn readers_agreed() -> Bool {
+  any archive.decode(text) returned ours {
+    any OldReader.decode(same_text) returned theirs {
+      same_text == text and theirs is :ok(answer) and answer == Answer.of(ours)
+    }
+  }
+}
+
 fn run(command: Command) -> Report {
   // The warnings are printed, even if the command then fails.
   claim after archive.decode(_) returned decoded {
@@ -76,31 +99,9 @@ fn run(command: Command) -> Report {
     }
   }
 
-  // A report is only clean if nothing was rejected or flagged, and the readers agreed.
+  // A report is only clean if the archive was decoded, and nothing was found wrong.
   claim if succeeds { archive.decode returned _ }
-  claim if succeeds and result.is_clean {
-    every archive.decode(_) returned decoded {
-      decoded.rejections.is_empty() and not decoded.advisories.any(flags.is_flagged)
-    }
-  }
-
-  // Nor is it clean if a storm's dates run backward.
-  claim if succeeds and result.is_clean {
-    every archive.decode(_) returned decoded { dates.are_in_order(decoded.advisories) }
-  }
-
-  // Nor if a storm has lost an advisory.
-  claim if succeeds and result.is_clean {
-    every archive.decode(_) returned decoded { gaps.are_complete(decoded.advisories) }
-  }
-
-  claim if succeeds and result.is_clean and command is :compare(_) {
-    any archive.decode(text) returned ours {
-      any OldReader.decode(same_text) returned theirs {
-        same_text == text and theirs is :ok(answer) and answer == Answer.of(ours)
-      }
-    }
-  }
+  claim if succeeds and result.is_clean { found_nothing_wrong(command) }
 
   // The table is the one that was asked for, of all the advisories and towns that the files hold.
   claim before archive.decode(text) { io.read returned text }
